@@ -28,6 +28,9 @@ pub fn Chain.pair_at(self, at: Int) -> Pair? {
 // Returns the position of the token before this one, or -1.
 pub fn Chain.previous(self, at: Int) -> Int { @links[at].previous }
 
+// Returns the position of the token after this one, or the word's size.
+pub fn Chain.next(self, at: Int) -> Int { @links[at].next }
+
 // Replaces the pair at a position by one token.
 pub fn Chain.join(edit self, at: Int, token: Id) {
   require @pair_at(at) is not none

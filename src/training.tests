@@ -1,0 +1,83 @@
+import ./samples { Letter, text_of }
+
+fn learn_from(texts: [[u8]], size: TokenCount) -> Vocabulary {
+  var corpus = Corpus.new()
+  for text in texts { corpus.add(text) }
+  learn(corpus, size)
+}
+
+type Merge = (List<u8>, List<u8>)
+
+fn spelled_merges(vocabulary: Vocabulary) -> List<Merge> {
+  vocabulary.merges.map(pair => (vocabulary.spellings[pair.left], vocabulary.spellings[pair.right]))
+}
+
+fn learned(text: Str, merge_count: Int) -> Text {
+  spelled_merges(learn_from([text], 256 + merge_count))
+    .map(((left, right)) => "{left.utf8_lossy()}+{right.utf8_lossy()}")
+    .join(",")
+}
+
+test "the most frequent pair goes first, counting each time that a word occurs" {
+  expect learned("ab\nzy\nzy", 9) == "z+y,a+b"
+  expect learned("low\nlow\nlower\nlowest\nnewest", 4) == "l+o,lo+w,e+s,es+t"
+}
+
+test "a tie goes to the pair whose bytes sort first, and not to the lower ids" {
+  expect learned("ba\nac\nab", 9) == "a+b,a+c,b+a"
+  expect learned("ab\nab\nabz\ncd", 9) == "a+b,ab+z,c+d"
+  expect learned("ab\nab\nxc\nxab", 9) == "a+b,x+ab,x+c"
+  expect learned("éa", 1) == "\u{fffd}+a"  // 0xa9 sorts before 0xc3.
+}
+
+test "a tie compares the left tokens before the right ones" {
+  expect learned("ab\nab\nabc\naz", 9) == "a+b,a+z,ab+c"
+}
+
+test "overlapping pairs are all counted, and merged from the left" {
+  expect learned("zzz\nab", 9) == "z+z,a+b,zz+z"
+}
+
+test "training stops at the size, or when no pair is left" {
+  expect learned("abcd", 0) == ""
+  expect learned("abcd", 2) == "a+b,ab+c"
+  expect learned("", 9) == ""
+  expect learned("a,b.c", 9) == ""
+}
+
+// Counts every pair in every word again for each merge. It knows tokens only by their bytes.
+fn plain_merges(texts: [List<u8>], limit: Int) -> List<Merge> {
+  var rows =
+    texts.flat_map(text => words.split(text).map(word => word.map(byte => copy [byte][..])))
+  var merges = List<Merge>()
+  while merges.size < limit {
+    var pairs = List<Merge>()
+    for row in rows {
+      for at in 1..row.size { pairs.push((row[at - 1], row[at])) }
+    }
+
+    best = pairs.min_by(pair => (-pairs.count(other => other == pair), pair)) else break
+    for edit row in rows {
+      var at = 1
+      while at < row.size {
+        if (row[at - 1], row[at]) == best { row[at - 1] += row.remove(at) }
+        at += 1
+      }
+    }
+
+    merges.push(best)
+  }
+
+  merges
+}
+
+test "matches a plain version, in either order of the texts" (
+  samples: List<List<Letter>>,
+  limit: u8,
+) {
+  texts = samples.map(letters => text_of(letters))
+  expected = plain_merges(texts, limit)
+  size = 256 + Int(limit)
+  expect spelled_merges(learn_from(texts.map(text => text[..]), size)) == expected
+  expect spelled_merges(learn_from(texts.reversed().map(text => text[..]), size)) == expected
+}

@@ -1,0 +1,50 @@
+import ./samples { Letter, picked_vocabulary, text_of, vocabulary_of }
+
+fn hits(text: Str, entries: MaxEntries, bytes: Size) -> Int {
+  var encoder = Encoder.new(vocabulary_of([]), Budget { entries, bytes })
+  _ = encoder.encode(text)
+  encoder.totals.hits
+}
+
+test "the totals add up over several texts" {
+  var encoder = Encoder.new(vocabulary_of([('a', 'b')]), Budget { entries: 9, bytes: 9000 })
+  expect encoder.encode("ab ab") == [256, ' ', 256]
+  expect encoder.encode(" ab b") == [' ', 256, ' ', 'b']
+  expect encoder.totals == Totals { bytes: 10, tokens: 7, words: 4, hits: 1 }
+}
+
+test "the word that was used longest ago is dropped first" {
+  expect hits(" a b a c a", entries: 2, bytes: 9000) == 2
+  expect hits(" a b a c b", entries: 2, bytes: 9000) == 1
+  expect hits(" a b a c b", entries: 3, bytes: 9000) == 2
+}
+
+test "the memory budget limits the cache too" {
+  entry = entry_bytes(" a", [' ', 'a'])
+  expect hits(" a b a b", entries: 9, bytes: 2 * entry) == 2
+  expect hits(" a b a b", entries: 9, bytes: 2 * entry - 1) == 0
+  expect hits(" a a", entries: 9, bytes: 0) == 0
+}
+
+test "a word that's too large for the cache doesn't empty it" {
+  expect hits(" a {"x".repeat(200)} a", entries: 9, bytes: 500) == 1
+}
+
+test "any budget gives the ids of fresh tokenizing, and is kept to" (
+  picks: List<(u8, u8)>,
+  samples: List<List<Letter>>,
+  entries: u8,
+  bytes: u8,
+) {
+  vocabulary = picked_vocabulary(picks)
+  budget = Budget { entries: 1 + Int(entries) % 8, bytes: 8 * (255 - Int(bytes)) }
+  var encoder = Encoder.new(vocabulary, budget)
+  for letters in samples + samples {
+    text = text_of(letters)
+    ids = encoder.encode(text)
+    expect ids == words.split(text).flat_map(word => merging.tokenize(vocabulary, word))
+    expect vocabulary.decode(ids) == text
+    expect encoder.cache.size() <= budget.entries
+    expect encoder.cache.entries.sum(entry => entry_bytes(entry.key, entry.value)) <= budget.bytes
+  }
+}

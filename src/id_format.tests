@@ -1,0 +1,21 @@
+expect Format.text.write([0, 258]) == "0\n258\n".bytes
+expect Format.u16.write([258, 0xffff]) == [2, 1, 255, 255]
+expect Format.u32.write([0x1_0102]) == [2, 1, 1, 0]
+expect Format.text.read(" 1 2\r\n\n3") == [1, 2, 3]
+
+test "damaged ids are refused" {
+  expect Format.text.read(
+    each("1 x", "-1", "1,2", "4294967296", "99999999999999999999")
+  ) fails :not_an_id
+  expect Format.u16.read([1, 0, 2]) fails :cut_short
+  expect Format.u32.read([1, 0, 0, 0, 2, 0]) fails :cut_short
+}
+
+test "ids read back, wherever a block ends" (format: Format, numbers: List<Id>, position: u16) {
+  ids = numbers.filter(id => id <= format.max_id)
+  bytes = format.write(ids)
+  expect format.read(bytes) == ids
+
+  cut = format.whole_size(bytes[..Int(position) % (bytes.size + 1)])
+  expect format.read(bytes[..cut]) + format.read(bytes[cut..]) == ids
+}

@@ -11,6 +11,19 @@ pub data Budget { entries: MaxEntries, bytes: Size }
 // What has been encoded so far. `hits` counts the words that were found in the cache.
 pub data Totals { bytes: Int = 0, tokens: Int = 0, words: Int = 0, hits: Int = 0 }
 
+// The hit rate and the compression. Empty input has neither.
+pub fn Totals.report(self) -> Text {
+  if @words == 0 { return "the input is empty" }
+
+  hit_rate = (100.0 * F64(@hits) / F64(@words)).to_fixed(1)
+  ratio = (F64(@bytes) / F64(@tokens)).to_fixed(2)
+  sizes = "{@bytes.with_noun("byte", "bytes")} in {@tokens.with_noun("token", "tokens")}"
+  """
+    cache hit rate: {hit_rate}% ({@hits.with_commas()} of {@words.with_noun("word", "words")})
+    compression: {ratio} bytes per token ({sizes})
+    """
+}
+
 pub type Encoder {
   vocabulary: Vocabulary,
   cache: Lru<List<u8>, List<Id>>,

@@ -2,20 +2,34 @@
 import cli
 import file_details
 import io
+import settings
 import ./blocks { each_block }
+import ./encoder { Budget, Encoder, MaxEntries }
+import ./id_format { Format }
 import ./merges_file
 import ./training { Corpus }
-import ./vocabulary { TokenCount, byte_tokens }
+import ./vocabulary { TokenCount, Vocabulary, byte_tokens }
 import ./words
 
 // Learns byte-pair merges from a corpus, and tokenizes text with them.
 type Command =
-  | train(Train)  // learn merges from the files, or from standard input
+  | train(Train)    // learn merges from the files, or from standard input
+  | encode(Encode)  // turn a file, or standard input, into token ids
 
 data Train {
   files: List<cli.File>,
   vocab_size: TokenCount,  // how many tokens to end with, including the 256 bytes
   out: cli.File?,          // where to save the merges, in place of standard output
+}
+
+data Encode {
+  file: cli.File?,
+  merges: cli.File,                     // the file that train saved
+  format: Format = :text,               // an id on each line, or little-endian integers
+  out: cli.File?,                       // where to save the ids, in place of standard output
+  cache_entries: MaxEntries = 250_000,  // the most words to cache
+  // the cache's budget, or 0 for no cache
+  cache_memory: MemorySize = MemorySize { bytes: 64 << 20 },
 }
 
 Command is cli.Cli
@@ -24,12 +38,37 @@ Train is cli.Cli {
   files as "FILE", vocab_size as "--vocab-size N", out as "-o --out"
 }
 
-type OutputIsInput {}
+Encode is cli.Cli {
+  file as "FILE",
+  merges as "-m --merges",
+  format as "-f --format",
+  out as "-o --out",
+  cache_memory as "--cache-memory SIZE"
+}
+
+type MemorySize { bytes: Size }
+
+MemorySize is Shown {
+  fn text(self) -> Text { "{@bytes}" }
+}
+
+MemorySize is FromText {
+  misfit = "must be a size such as 64M"
+
+  fn read(text: Str) -> MemorySize? {
+    MemorySize { bytes: try Size.of(try settings.SizeBase.binary.parse_size(text)) }
+  }
+}
+
+// A command line that parses, but asks for something that can't be done.
+type Misuse { reason: LogLine }
+
+const output_is_input = Misuse { reason: "--out is one of the inputs" }
 
 // Opens a file, or standard input if there's none, unless it's the file that `out` will replace.
 fn open_input(input: cli.File?, out: Path?) -> io.Reader {
   if input is some(named) {
-    if out is some(path) and io.is_same_file(named.path(), path) { fail OutputIsInput {} }
+    if out is some(path) and io.is_same_file(named.path(), path) { fail output_is_input }
     return io.reader(named.path())
   }
 
@@ -37,7 +76,7 @@ fn open_input(input: cli.File?, out: Path?) -> io.Reader {
   if out is some(path)
       and file_details.metadata(path, follow: true) is some(output)
       and output.is_same_file(file_details.metadata_of(redirected)) {
-    fail OutputIsInput {}
+    fail output_is_input
   }
 
   (take redirected).into_reader()
@@ -74,9 +113,34 @@ fn train(options: Train) {
   }
 }
 
+fn read_vocabulary(merges: cli.File, format: Format, out: Path?) -> Vocabulary {
+  vocabulary = merges_file.parse(open_input(merges, out).read_all())
+  if vocabulary.size() - 1 > format.max_id {
+    fail Misuse { reason: "{vocabulary.size()} tokens are too many for --format {format.name}" }
+  }
+
+  vocabulary
+}
+
+fn encode(options: Encode) {
+  out = options.out?.path()
+  vocabulary = read_vocabulary(options.merges, options.format, out)
+  budget = Budget { entries: options.cache_entries, bytes: options.cache_memory.bytes }
+
+  var encoder = Encoder.new(vocabulary, budget)
+  io.save_or_print(out, add => {
+    each_block(open_input(options.file, out), words.whole_size, text => {
+      add(options.format.write(encoder.encode(text)))
+    })
+  })
+
+  io.print_error(encoder.totals.report())
+}
+
 fn run(command: Command) {
   match command {
     :train(options) => train(options)
+    :encode(options) => encode(options)
   }
 }
 
@@ -85,7 +149,9 @@ fn main() -> u8 {
   run(command) catch e {
     return match e {
       io.Error(cause) => io.report(1, "bpe: {cause}")
-      OutputIsInput(_) => cli.report(cli.invalid("bpe", "--out is one of the inputs"))
+      merges_file.InvalidLine(line) =>
+        io.report(1, "bpe: line {line.number} of the merges: {line.reason}")
+      Misuse(misuse) => cli.report(cli.invalid("bpe", misuse.reason))
     }
   }
 

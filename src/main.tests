@@ -1,6 +1,7 @@
 // These tests run the real main on a simulated machine.
 import server/scenarios {
-  CommandResult, check_all_or_nothing, check_concurrent, read_file, run_command, write_file,
+  CommandResult, check_all_or_nothing, check_concurrent, read_file, read_file_bytes, run_command,
+  write_file,
 }
 
 const corpus = "low low lower"
@@ -41,6 +42,46 @@ test "train counts every file, joins no word across two, and says if it stops ea
   })
 }
 
+test "encode prints the ids, and reports the hit rate and the compression" with scenarios {
+  with_tool(() => {
+    expect run_command("encode -m merges", input: "low low low lower") == CommandResult {
+      stdout: "257\n258\n258\n258\n101\n114\n",
+      stderr: "cache hit rate: 25.0% (1 of 4 words)\n"
+        + "compression: 2.83 bytes per token (17 bytes in 6 tokens)\n",
+    }
+
+    expect run_command("encode -m merges") == CommandResult { stderr: "the input is empty\n" }
+    expect run_command("encode corpus -m merges -f u16 -o ids").exit_code == 0
+    expect read_file_bytes("ids") == [1, 1, 2, 1, 2, 1, 'e', 0, 'r', 0]
+  })
+}
+
+test "the cache's options change the hit rate and not the ids" with scenarios {
+  (option, hit_rate) = each(
+    ("--cache-entries 2", "50.0%"),
+    ("--cache-entries 1", "0.0%"),
+    ("--cache-memory 1K", "50.0%"),
+    ("--cache-memory 200", "0.0%"),
+    ("--cache-memory 0", "0.0%"),
+  )
+
+  with_tool(() => {
+    run = run_command("encode -m merges {option}", input: "low,low,")
+    expect run.stdout == "257\n44\n257\n44\n"
+    expect run.stderr.starts_with("cache hit rate: {hit_rate}")
+  })
+}
+
+test "a damaged merges file is refused" with scenarios {
+  with_tool(() => {
+    write_file("merges", merges.replace("259", "260"))
+    expect run_command("encode corpus -m merges") == CommandResult {
+      exit_code: 1,
+      stderr: "bpe: line 5 of the merges: the file is cut short\n",
+    }
+  })
+}
+
 test "a missing input leaves the old output alone" with scenarios {
   with_tool(() => {
     expect run_command("train corpus none --vocab-size 259 -o old")
@@ -57,11 +98,18 @@ test "a wrong command line exits with 2 and changes nothing" with scenarios {
       "train corpus --vocab-size 255",
       "train corpus --vocab-size 4294967296",
       "train old corpus --vocab-size 259 -o ./corpus",
+      "encode corpus",
+      "encode corpus -m merges -f u8",
+      "encode corpus -m merges --cache-entries 0",
+      "encode corpus -m merges --cache-memory lots",
+      "encode corpus -m merges -o corpus",
+      "encode corpus -m merges -o merges",
     ] {
       expect run_command(arguments).exit_code == 2
     }
 
     expect read_file("corpus") == corpus
+    expect read_file("merges") == merges
   })
 }
 
@@ -69,6 +117,7 @@ test "a wrong command line exits with 2 and changes nothing" with scenarios {
 table Run | arguments: Str {
   train   | "train corpus --vocab-size 259 -o old"
   retrain | "train corpus --vocab-size 257 -o merges"
+  encode  | "encode corpus -m merges -o old"
 }
 
 test "whatever fails, the output is the old one or the new one" with scenarios {

@@ -8,13 +8,14 @@ import ./encoder { Budget, Encoder, MaxEntries }
 import ./id_format { Format }
 import ./merges_file
 import ./training { Corpus }
-import ./vocabulary { TokenCount, Vocabulary, byte_tokens }
+import ./vocabulary { TokenCount, UnknownId, Vocabulary, byte_tokens }
 import ./words
 
 // Learns byte-pair merges from a corpus, and tokenizes text with them.
 type Command =
   | train(Train)    // learn merges from the files, or from standard input
   | encode(Encode)  // turn a file, or standard input, into token ids
+  | decode(Decode)  // turn token ids back into the original bytes
 
 data Train {
   files: List<cli.File>,
@@ -32,6 +33,13 @@ data Encode {
   cache_memory: MemorySize = MemorySize { bytes: 64 << 20 },
 }
 
+data Decode {
+  file: cli.File?,
+  merges: cli.File,        // the file that the ids were encoded with
+  format: Format = :text,  // the format that they were encoded in
+  out: cli.File?,          // where to save the bytes, in place of standard output
+}
+
 Command is cli.Cli
 
 Train is cli.Cli {
@@ -44,6 +52,10 @@ Encode is cli.Cli {
   format as "-f --format",
   out as "-o --out",
   cache_memory as "--cache-memory SIZE"
+}
+
+Decode is cli.Cli {
+  file as "FILE", merges as "-m --merges", format as "-f --format", out as "-o --out"
 }
 
 type MemorySize { bytes: Size }
@@ -137,10 +149,28 @@ fn encode(options: Encode) {
   io.print_error(encoder.totals.report())
 }
 
+fn decode(options: Decode) {
+  out = options.out?.path()
+  format = options.format
+  vocabulary = read_vocabulary(options.merges, format, out)
+  io.save_or_print(out, add => {
+    each_block(
+      open_input(options.file, out),
+      bytes => format.whole_size(bytes),
+      bytes => {
+        // A few ids at a time, since a whole block of long tokens could spell gigabytes.
+        ids = format.read(bytes)
+        for batch in ids.chunks(32) { add(vocabulary.decode(batch)) }
+      },
+    )
+  })
+}
+
 fn run(command: Command) {
   match command {
     :train(options) => train(options)
     :encode(options) => encode(options)
+    :decode(options) => decode(options)
   }
 }
 
@@ -151,6 +181,8 @@ fn main() -> u8 {
       io.Error(cause) => io.report(1, "bpe: {cause}")
       merges_file.InvalidLine(line) =>
         io.report(1, "bpe: line {line.number} of the merges: {line.reason}")
+      id_format.Damage(damage) => io.report(1, "bpe: {damage.message}")
+      UnknownId(unknown) => io.report(1, "bpe: the vocabulary has no token {unknown.id}")
       Misuse(misuse) => cli.report(cli.invalid("bpe", misuse.reason))
     }
   }

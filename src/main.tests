@@ -3,6 +3,7 @@ import server/scenarios {
   CommandResult, check_all_or_nothing, check_concurrent, read_file, read_file_bytes, run_command,
   write_file,
 }
+import ./samples { Letter, text_of }
 
 const corpus = "low low lower"
 
@@ -16,7 +17,12 @@ const merges = """
 
 // Runs a test's commands on a machine that starts with these files.
 fn with_tool(scene: fn()) {
-  files: [(Str, [u8])] = [("corpus", corpus), ("merges", merges), ("old", "old\n")]
+  files: [(Str, [u8])] = [
+    ("corpus", corpus),
+    ("merges", merges),
+    ("ids", "257 258"),
+    ("old", "old\n"),
+  ]
   scenarios.run(main, autostart: false, files: files, scene)
 }
 
@@ -72,6 +78,34 @@ test "the cache's options change the hit rate and not the ids" with scenarios {
   })
 }
 
+test "any bytes come back from their ids, in each format" (
+  pieces: List<(List<Letter>, List<u8>)>,
+  format: Format,
+) with scenarios {
+  input = pieces.flat_map(((letters, bytes)) => text_of(letters) + bytes)
+  with_tool(() => {
+    write_file("in", input)
+    expect run_command("train in --vocab-size 270 -o learned").exit_code == 0
+    expect run_command("encode in -m learned -f {format.name} -o ids").exit_code == 0
+    expect run_command("decode ids -m learned -f {format.name} -o out") == CommandResult {}
+    expect read_file_bytes("out") == input
+  })
+}
+
+test "decode refuses damaged ids, and leaves the old output alone" with scenarios {
+  (format, input, message) = each(
+    ("text", "257 259", "the vocabulary has no token 259"),
+    ("text", "257 low", "expected ids as decimal numbers; is --format right?"),
+    ("u16", "a\0b", "the input ends partway through an id; is --format right?"),
+  )
+
+  with_tool(() => {
+    expect run_command("decode -m merges -f {format} -o old", input: input)
+      == CommandResult { exit_code: 1, stderr: "bpe: {message}\n" }
+    expect read_file("old") == "old\n"
+  })
+}
+
 test "a damaged merges file is refused" with scenarios {
   with_tool(() => {
     write_file("merges", merges.replace("259", "260"))
@@ -104,6 +138,7 @@ test "a wrong command line exits with 2 and changes nothing" with scenarios {
       "encode corpus -m merges --cache-memory lots",
       "encode corpus -m merges -o corpus",
       "encode corpus -m merges -o merges",
+      "decode corpus -m merges -o corpus",
     ] {
       expect run_command(arguments).exit_code == 2
     }
@@ -118,6 +153,7 @@ table Run | arguments: Str {
   train   | "train corpus --vocab-size 259 -o old"
   retrain | "train corpus --vocab-size 257 -o merges"
   encode  | "encode corpus -m merges -o old"
+  decode  | "decode ids -m merges -o old"
 }
 
 test "whatever fails, the output is the old one or the new one" with scenarios {

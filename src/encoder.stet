@@ -1,7 +1,7 @@
 // Tokenizes text a word at a time, and keeps the ids of recent words.
 import lru { Lru }
-import ./merging
-import ./vocabulary { Id, Vocabulary }
+import ./merging { tokenized }
+import ./vocabulary { Id, Vocabulary, spelled }
 import ./words
 
 pub type MaxEntries = Int where it >= 1
@@ -29,8 +29,13 @@ pub type Encoder {
   cache: Lru<List<u8>, List<Id>>,
   pub readonly totals: Totals = Totals {},
 }
+  // A cached word has exactly the ids that fresh tokenizing gives.
+  claim every entry in @cache.entries { entry.value == tokenized(@vocabulary.merges, entry.key) }
+  claim lru.is_well_formed(@cache) and lru.is_within_limits(@cache)
 
 pub fn Encoder.new(take vocabulary: Vocabulary, budget: Budget) -> Encoder {
+  claim result.cache.max_entries == budget.entries and result.cache.max_weight <= budget.bytes
+
   Encoder { vocabulary, cache: Lru.new(max_entries: budget.entries, max_weight: budget.bytes) }
 }
 
@@ -38,6 +43,9 @@ pub fn Encoder.new(take vocabulary: Vocabulary, budget: Budget) -> Encoder {
 fn entry_bytes(word: [u8], ids: [Id]) -> Int { 160 + 2 * word.size + 4 * ids.size }
 
 fn Encoder.add_word(edit self, word: [u8], edit ids: List<Id>) {
+  claim ids == old ids + tokenized(@vocabulary.merges, word)
+  claim identical(@vocabulary, old @vocabulary)
+
   if @cache.find_index(word) is some(index) {
     ids.extend(@cache.value(index))
     @totals.hits += 1
@@ -52,9 +60,27 @@ fn Encoder.add_word(edit self, word: [u8], edit ids: List<Id>) {
 
 // Returns the ids for a text, which must not end partway through a word.
 pub fn Encoder.encode(edit self, text: [u8]) -> List<Id> {
+  // The ids don't depend on what's in the cache.
+  claim result == words.split(text).flat_map(word => tokenized(@vocabulary.merges, word))
+
+  // Decoding them gives back the text.
+  claim @vocabulary.decode(result) == text
+  claim identical(@vocabulary, old @vocabulary)
+
+  // The cache's limits never change.
+  claim @cache.max_entries == old @cache.max_entries and @cache.max_weight == old @cache.max_weight
+
   var ids = List<Id>()
   text_words = words.split(text)
-  for word in text_words { @add_word(word, edit ids) }
+  for index, word in text_words {
+    invariant identical(@vocabulary, old @vocabulary)
+    invariant ids == text_words[..index].flat_map(each => tokenized(@vocabulary.merges, each))
+    invariant spelled(@vocabulary.spellings, ids) == text_words[..index].flat_map(each => each)
+    invariant every id in ids { id < @vocabulary.size() }
+
+    proof merging.nothing_is_lost(@vocabulary, word)
+    @add_word(word, edit ids)
+  }
 
   @totals.bytes += text.size
   @totals.words += text_words.size

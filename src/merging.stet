@@ -1,6 +1,6 @@
 // Tokenizes one word, by applying a vocabulary's merges to its bytes.
 import ./chain { Chain }
-import ./vocabulary { Id, Pair, Vocabulary, byte_tokens }
+import ./vocabulary { Id, Pair, Vocabulary, byte_tokens, spelled }
 
 part proofs/merging
 
@@ -32,6 +32,15 @@ pub spec fn fully_merged(merges: [Pair], tokens: [Id]) -> [Id] {
 
 pub spec fn tokenized(merges: [Pair], word: [u8]) -> [Id] {
   fully_merged(merges, word.map(byte => Id(byte)))
+}
+
+// A word's ids spell the word.
+pub proof fn nothing_is_lost(vocabulary: Vocabulary, word: [u8]) {
+  claim spelled(vocabulary.spellings, tokenized(vocabulary.merges, word)) == word
+  claim every id in tokenized(vocabulary.merges, word) { id < vocabulary.size() }
+
+  bytes_spell_themselves(vocabulary, word)
+  merging_keeps_spelling(vocabulary, word.map(byte => Id(byte)))
 }
 
 // The pair at a position could be merged into the token `id`.

@@ -1,4 +1,5 @@
-// Why the queue in `tokenize` picks the same pairs as the rule does.
+// Why the queue in `tokenize` picks the same pairs as the rule does, and why the rule loses no
+// bytes.
 part of merging
 
 // If the pair at a position has a merge, it's in the queue.
@@ -36,4 +37,37 @@ proof fn merge_step(merges: [Pair], tokens: [Id], index: Int, id: Id) {
 
   prove every other in 0..index { not is_next(merges, tokens, other) }
   prove range_list(0, tokens.size).find_where(each => is_next(merges, tokens, each)) == index
+}
+
+proof fn bytes_spell_themselves(vocabulary: Vocabulary, word: [u8]) {
+  claim spelled(vocabulary.spellings, word.map(byte => Id(byte))) == word
+}
+
+proof fn merge_keeps_spelling(spellings: [List<u8>], tokens: [Id], index: Int, id: Id) {
+  require 0 <= index < tokens.size - 1
+  require spelled(spellings, [id]) == spelled(spellings, [tokens[index], tokens[index + 1]])
+  claim spelled(spellings, tokens.with_item_at(index, id).without(index + 1))
+    == spelled(spellings, tokens)
+
+  prove tokens == tokens[..index] + [tokens[index], tokens[index + 1]] + tokens[index + 2..]
+  prove tokens.with_item_at(index, id).without(index + 1)
+    == tokens[..index] + [id] + tokens[index + 2..]
+}
+
+proof fn merging_keeps_spelling(vocabulary: Vocabulary, tokens: [Id]) {
+  require every id in tokens { id < vocabulary.size() }
+
+  spec merges = vocabulary.merges
+  claim spelled(vocabulary.spellings, fully_merged(merges, tokens))
+    == spelled(vocabulary.spellings, tokens)
+  claim every id in fully_merged(merges, tokens) { id < vocabulary.size() }
+
+  decreases tokens.size
+
+  if range_list(0, tokens.size).find_where(each => is_next(merges, tokens, each)) is some(index)
+      and rank_at(merges, tokens, index) is some(rank) {
+    id = Id(byte_tokens + rank)
+    merge_keeps_spelling(vocabulary.spellings, tokens, index, id)
+    merging_keeps_spelling(vocabulary, tokens.with_item_at(index, id).without(index + 1))
+  }
 }

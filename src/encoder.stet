@@ -73,7 +73,6 @@ pub fn Encoder.encode(edit self, text: [u8]) -> List<Id> {
   var ids = List<Id>()
   text_words = words.split(text)
   for index, word in text_words {
-    invariant identical(@vocabulary, old @vocabulary)
     invariant ids == text_words[..index].flat_map(each => tokenized(@vocabulary.merges, each))
     invariant spelled(@vocabulary.spellings, ids) == text_words[..index].flat_map(each => each)
     invariant every id in ids { id < @vocabulary.size() }

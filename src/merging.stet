@@ -39,7 +39,6 @@ pub proof fn nothing_is_lost(vocabulary: Vocabulary, word: [u8]) {
   claim spelled(vocabulary.spellings, tokenized(vocabulary.merges, word)) == word
   claim every id in tokenized(vocabulary.merges, word) { id < vocabulary.size() }
 
-  bytes_spell_themselves(vocabulary, word)
   merging_keeps_spelling(vocabulary, word.map(byte => Id(byte)))
 }
 
@@ -87,8 +86,6 @@ pub fn tokenize(vocabulary: Vocabulary, word: [u8]) -> List<Id> {
       proof nothing_is_next(vocabulary, chain)
       return chain.ids()
     }
-
-    prove every candidate in queued { candidate == best or queue.items().has(candidate) }
 
     // A candidate stays in the queue when another merge takes one of its tokens.
     if chain.pair_at(best.at) != vocabulary.merges[best.id - byte_tokens] { continue }

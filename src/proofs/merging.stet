@@ -15,7 +15,6 @@ proof fn nothing_is_next(vocabulary: Vocabulary, chain: Chain) {
   require every at in chain.starts { is_queued([], vocabulary, chain, at) }
   claim fully_merged(vocabulary.merges, chain.tokens) == chain.tokens
 
-  prove every index in 0..chain.tokens.size { chain.index_of(chain.starts[index]) == index }
   prove every index in 0..chain.tokens.size {
     rank_at(vocabulary.merges, chain.tokens, index) is none
   }
@@ -39,17 +38,12 @@ proof fn merge_step(merges: [Pair], tokens: [Id], index: Int, id: Id) {
   prove range_list(0, tokens.size).find_where(each => is_next(merges, tokens, each)) == index
 }
 
-proof fn bytes_spell_themselves(vocabulary: Vocabulary, word: [u8]) {
-  claim spelled(vocabulary.spellings, word.map(byte => Id(byte))) == word
-}
-
 proof fn merge_keeps_spelling(spellings: [List<u8>], tokens: [Id], index: Int, id: Id) {
   require 0 <= index < tokens.size - 1
   require spelled(spellings, [id]) == spelled(spellings, [tokens[index], tokens[index + 1]])
   claim spelled(spellings, tokens.with_item_at(index, id).without(index + 1))
     == spelled(spellings, tokens)
 
-  prove tokens == tokens[..index] + [tokens[index], tokens[index + 1]] + tokens[index + 2..]
   prove tokens.with_item_at(index, id).without(index + 1)
     == tokens[..index] + [id] + tokens[index + 2..]
 }

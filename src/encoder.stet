@@ -39,8 +39,8 @@ pub fn Encoder.new(take vocabulary: Vocabulary, budget: Budget) -> Encoder {
   Encoder { vocabulary, cache: Lru.new(max_entries: budget.entries, max_weight: budget.bytes) }
 }
 
-// An Lru takes about 160 bytes for an entry, and holds its key twice.
-fn entry_bytes(word: [u8], ids: [Id]) -> Int { 160 + 2 * word.size + 4 * ids.size }
+// An Lru holds each key twice. The fixed part was measured, and includes the allocator's overhead.
+fn entry_bytes(word: [u8], ids: [Id]) -> Int { 192 + 2 * word.size + 4 * ids.size }
 
 fn Encoder.add_word(edit self, word: [u8], edit ids: List<Id>) {
   claim ids == old ids + tokenized(@vocabulary.merges, word)

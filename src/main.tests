@@ -67,7 +67,7 @@ test "the cache's options change the hit rate and not the ids" with scenarios {
     ("--cache-entries 2", "50.0%"),
     ("--cache-entries 1", "0.0%"),
     ("--cache-memory 1K", "50.0%"),
-    ("--cache-memory 200", "0.0%"),
+    ("--cache-memory 250", "0.0%"),
     ("--cache-memory 0", "0.0%"),
   )
 

@@ -22,6 +22,15 @@ printf 'low low lower' > corpus
 expect_exit 0 "$PROGRAM" train corpus --vocab-size 259 -o merges
 expect_text merges '258 32 257 " low"'
 
+printf 'low low low lower' > text
+expect_exit 0 "$PROGRAM" encode text -m merges -o ids
+expect_text err 'cache hit rate: 25.0% (1 of 4 words)'
+expect_exit 0 "$PROGRAM" decode ids -m merges
+cmp out text
+
+expect_exit 1 "$PROGRAM" encode missing -m merges
+expect_text err 'no such file or folder'
+
 # An input is never overwritten, whether it's named by a link or redirected.
 ln -s corpus link
 expect_exit 2 "$PROGRAM" train link --vocab-size 259 -o corpus

@@ -1,0 +1,52 @@
+#!/bin/sh
+# Runs the built program on inputs of many blocks, on very long words and on large vocabularies.
+set -eu
+
+# Encodes a file, and decodes it through a pipe. Any further arguments are options for encode.
+round_trip() {
+  file=$1 merges=$2 format=$3
+  shift 3
+  "$PROGRAM" encode "$file" -m "$merges" -f "$format" -o ids "$@"
+  cat ids | "$PROGRAM" decode -m "$merges" -f "$format" | cmp - "$file"
+}
+
+# About 14 MB of made-up words, where a few are common and most are rare.
+awk 'BEGIN {
+  srand(1)
+  for (n = 1; n <= 3000000; n++) {
+    word = ""
+    for (k = int(exp(rand() * 16)); k > 0; k = int(k / 26)) word = word sprintf("%c", 97 + k % 26)
+    printf "%s%s", word, (n % 12 ? " " : ".\n")
+  }
+}' > corpus
+
+"$PROGRAM" train corpus --vocab-size 65536 -o merges
+head -n 1 merges | grep -q ' 65536 tokens'
+cat corpus | "$PROGRAM" train --vocab-size 65536 | cmp - merges
+
+round_trip corpus merges text
+round_trip corpus merges u16
+mv ids cached
+round_trip corpus merges u16 --cache-memory 0
+cmp ids cached
+round_trip corpus merges u16 --cache-entries 100
+cmp ids cached
+
+# One more token no longer fits in 16 bits.
+"$PROGRAM" train corpus --vocab-size 65537 -o wide
+code=0
+"$PROGRAM" encode corpus -m wide -f u16 > ids 2> err || code=$?
+test "$code" = 2
+grep -q '65537 tokens are too many for --format u16' err
+round_trip corpus wide u32
+
+# Bytes that aren't text.
+round_trip cached merges u16
+
+# Single words of a megabyte or more, which would take hours if merging took quadratic time.
+tr -dc a-z < corpus | head -c 1000000 > letters
+head -c 2000000 /dev/zero > zeros
+for word in letters zeros; do
+  "$PROGRAM" train "$word" --vocab-size 5000 -o long
+  round_trip "$word" long u16
+done

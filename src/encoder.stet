@@ -34,6 +34,7 @@ pub type Encoder {
   claim lru.is_well_formed(@cache) and lru.is_within_limits(@cache)
 
 pub fn Encoder.new(take vocabulary: Vocabulary, budget: Budget) -> Encoder {
+  claim identical(result.vocabulary, old vocabulary)
   claim result.cache.max_entries == budget.entries and result.cache.max_weight <= budget.bytes
 
   Encoder { vocabulary, cache: Lru.new(max_entries: budget.entries, max_weight: budget.bytes) }

@@ -70,7 +70,9 @@ fn PairIndex.merge(edit self, pair: Pair, id: Id) {
 // A pair, with the count that it had when it was queued.
 type Candidate { pair: Pair, count: Int }
 
-// The more frequent pair goes first, and then the one whose bytes sort first.
+// The more frequent pair goes first, and then the one whose bytes sort first. Training never
+// spells two tokens alike, since the same bytes are merged the same way wherever they are, so
+// tokens with different ids never tie.
 fn goes_before(spellings: [List<u8>], a: Candidate, b: Candidate) -> Bool {
   if a.count != b.count { return a.count > b.count }
   if a.pair.left != b.pair.left { return spellings[a.pair.left] < spellings[b.pair.left] }

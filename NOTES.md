@@ -14,3 +14,17 @@
 5. The same corpus always gives the same merges: the most frequent pair is next, and a tie goes to the pair whose bytes sort first.
 6. No pair is merged twice, and a merged token's id is greater than the ids of both its parts.
 7. A run that fails never leaves me half an output file, and no run overwrites its own input.
+
+Rule 7 is about `-o`. What goes to standard output is written as it's ready.
+
+## Other rules that a user would notice
+- The end of each file ends a word, so no pair is counted across two files.
+- If the corpus runs out of pairs, `train` saves the smaller vocabulary, says so and exits with 0.
+- A merges file is refused if it's cut short or any line disagrees with itself. CR LF line endings are accepted.
+- `--format u16` is refused for a vocabulary of more than 65,536 tokens.
+- A file of ids doesn't record its format or its merges, so `decode` has to be given the same ones. It refuses an id that the vocabulary lacks, and can't notice every other mix-up.
+- When ids are read as text, any whitespace can separate them.
+- The cache drops the word that was used longest ago. A word that's larger than the whole memory budget is tokenized but not cached.
+- The hit rate is the share of all words that were found in the cache. Empty input gives no ids, and a report that says it was empty.
+- K, M and G in `--cache-memory` are powers of 1,024.
+- A run that's killed may leave a hidden temporary file beside its output, which the next save to that name removes.

@@ -24,7 +24,7 @@ Rule 7 is about `-o`. What goes to standard output is written as it's ready.
 - `--format u16` is refused for a vocabulary of more than 65,536 tokens.
 - A file of ids doesn't record its format or its merges, so `decode` has to be given the same ones. It refuses an id that the vocabulary lacks, and can't notice every other mix-up.
 - When ids are read as text, any whitespace can separate them.
-- The cache drops the word that was used longest ago. A word that's larger than the whole memory budget is tokenized but not cached.
+- The cache drops the word that was used longest ago. `--cache-memory` makes room for one word per 256 bytes and one id per 64, and a word with more ids than that is tokenized but not cached.
 - The hit rate is the share of all words that were found in the cache. Empty input gives no ids, and a report that says it was empty.
 - K, M and G in `--cache-memory` are powers of 1,024.
 - A run that's killed may leave a hidden temporary file beside its output, which the next save to that name removes.

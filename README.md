@@ -41,5 +41,5 @@ On 207 MB of source code, learning 50,000 tokens took 6 s and 350 MB, encoding t
 **Only tested:**
 - Training picks the most frequent pair, with ties going to the bytes that sort first, whatever the order of the files. It's compared with a plain version.
 - Where words end, reading a file in blocks, and writing and reading the files of merges and ids.
-- The cache's memory budget, which goes by an estimate of each entry's size, and the figures in the report.
+- The cache's memory budget, by measuring real runs, and the figures in the report.
 - `-o` leaves the old file or the whole new one after any failure or crash, and never replaces an input.

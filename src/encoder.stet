@@ -1,12 +1,8 @@
 // Tokenizes text a word at a time, and keeps the ids of recent words.
-import lru { Lru }
 import ./merging { tokenized }
 import ./vocabulary { Id, Vocabulary, spelled }
+import ./word_cache { Budget, WordCache }
 import ./words
-
-pub type MaxEntries = Int where it >= 1
-
-pub data Budget { entries: MaxEntries, bytes: Size }
 
 // What has been encoded so far. `hits` counts the words that were found in the cache.
 pub data Totals { bytes: Int = 0, tokens: Int = 0, words: Int = 0, hits: Int = 0 }
@@ -26,37 +22,31 @@ pub fn Totals.report(self) -> Text {
 
 pub type Encoder {
   vocabulary: Vocabulary,
-  cache: Lru<List<u8>, List<Id>>,
+  cache: WordCache,
   pub readonly totals: Totals = Totals {},
 }
   // A cached word has exactly the ids that fresh tokenizing gives.
-  claim every entry in @cache.entries { entry.value == tokenized(@vocabulary.merges, entry.key) }
-  claim lru.is_well_formed(@cache) and lru.is_within_limits(@cache)
+  claim @cache.agrees_with(@vocabulary)
 
 pub fn Encoder.new(take vocabulary: Vocabulary, budget: Budget) -> Encoder {
   claim identical(result.vocabulary, old vocabulary)
-  claim result.cache.max_entries == budget.entries and result.cache.max_weight <= budget.bytes
+  claim result.cache.budget == budget
 
-  Encoder { vocabulary, cache: Lru.new(max_entries: budget.entries, max_weight: budget.bytes) }
+  Encoder { vocabulary, cache: WordCache.new(budget) }
 }
-
-// An Lru holds each key twice. The fixed part was measured, and includes the allocator's overhead.
-fn entry_bytes(word: [u8], ids: [Id]) -> Int { 192 + 2 * word.size + 4 * ids.size }
 
 fn Encoder.add_word(edit self, word: [u8], edit ids: List<Id>) {
   claim ids == old ids + tokenized(@vocabulary.merges, word)
   claim identical(@vocabulary, old @vocabulary)
 
-  if @cache.find_index(word) is some(index) {
-    ids.extend(@cache.value(index))
+  if @cache.recall(@vocabulary, word, edit ids) {
     @totals.hits += 1
     return
   }
 
   fresh = merging.tokenize(@vocabulary, word)
   ids.extend(fresh)
-  weight = entry_bytes(word, fresh)
-  _ = @cache.put(word, fresh, weight)  // A word that's larger than the whole budget isn't kept.
+  @cache.put(word, fresh)
 }
 
 // Returns the ids for a text, which must not end partway through a word.
@@ -69,7 +59,7 @@ pub fn Encoder.encode(edit self, text: [u8]) -> List<Id> {
   claim identical(@vocabulary, old @vocabulary)
 
   // The cache's limits never change.
-  claim @cache.max_entries == old @cache.max_entries and @cache.max_weight == old @cache.max_weight
+  claim @cache.budget == old @cache.budget
 
   var ids = List<Id>()
   text_words = words.split(text)

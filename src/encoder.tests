@@ -1,4 +1,5 @@
 import ./samples { Letter, picked_vocabulary, text_of, vocabulary_of }
+import ./word_cache { MaxEntries }
 
 fn hits(text: Str, entries: MaxEntries, bytes: Size) -> Int {
   var encoder = Encoder.new(vocabulary_of([]), Budget { entries, bytes })
@@ -20,17 +21,23 @@ test "the word that was used longest ago is dropped first" {
 }
 
 test "the memory budget limits the cache too" {
-  entry = entry_bytes(" a", [' ', 'a'])
-  expect hits(" a b a b", entries: 9, bytes: 2 * entry) == 2
-  expect hits(" a b a b", entries: 9, bytes: 2 * entry - 1) == 0
-  expect hits(" a a", entries: 9, bytes: 0) == 0
+  // Half of it is for entries, at 128 bytes each.
+  expect hits(" a b a b", entries: 9, bytes: 512) == 2
+  expect hits(" a b a b", entries: 9, bytes: 511) == 0
+
+  // The other half is for ids, at 32 bytes each.
+  expect hits(" aaaaaaa bbbbbbb aaaaaaa", entries: 9, bytes: 1024) == 1
+  expect hits(" aaaaaaa bbbbbbb aaaaaaa", entries: 9, bytes: 1023) == 0
+
+  expect hits(" a a", entries: 9, bytes: 256) == 1
+  expect hits(" a a", entries: 9, bytes: each(0, 255)) == 0
 }
 
 test "a word that's too large for the cache doesn't empty it" {
   expect hits(" a {"x".repeat(200)} a", entries: 9, bytes: 500) == 1
 }
 
-test "any budget gives the ids of fresh tokenizing, and is kept to" (
+test "any budget gives the ids of fresh tokenizing" (
   picks: List<(u8, u8)>,
   samples: List<List<Letter>>,
   entries: u8,
@@ -44,7 +51,5 @@ test "any budget gives the ids of fresh tokenizing, and is kept to" (
     ids = encoder.encode(text)
     expect ids == words.split(text).flat_map(word => merging.tokenize(vocabulary, word))
     expect vocabulary.decode(ids) == text
-    expect encoder.cache.size() <= budget.entries
-    expect encoder.cache.entries.sum(entry => entry_bytes(entry.key, entry.value)) <= budget.bytes
   }
 }

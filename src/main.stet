@@ -4,11 +4,12 @@ import file_details
 import io
 import settings
 import ./blocks { each_block }
-import ./encoder { Budget, Encoder, MaxEntries }
+import ./encoder { Encoder }
 import ./id_format { Format }
 import ./merges_file
 import ./training { Corpus }
 import ./vocabulary { TokenCount, UnknownId, Vocabulary, byte_tokens }
+import ./word_cache { Budget, MaxEntries }
 import ./words
 
 // Learns byte-pair merges from a corpus, and tokenizes text with them.

@@ -96,3 +96,18 @@ pub fn Vocabulary.decode(self, ids: [Id]) -> List<u8> {
 
   bytes
 }
+
+// Whether the ids decode to these bytes. It allocates nothing.
+pub fn Vocabulary.spells(self, ids: [Id], bytes: [u8]) -> Bool {
+  claim result == (spelled(@spellings, ids) == bytes)
+
+  var rest = bytes
+  for done, id in ids {
+    invariant spelled(@spellings, ids[..done]) + rest == bytes
+
+    prove ids == ids[..done] + [id] + ids[done + 1..]
+    rest = rest.strip_prefix(@spellings[id]) else return false
+  }
+
+  rest.is_empty()
+}

@@ -1,0 +1,58 @@
+#!/bin/sh
+# Measures the memory that the cache really takes, as the peak of a run beyond that of the same run
+# with no cache.
+set -eu
+
+if ! /usr/bin/time -f %M -o peak true 2> /dev/null; then
+  echo "it needs GNU time" > "$SKIP_FILE"
+  exit 0
+fi
+
+# Prints about 3 MB of different words of each size in turn. One word in 50 keeps coming back, so
+# that it stays cached while those around it are dropped.
+words() {
+  awk -v sizes="$*" 'BEGIN {
+    for (padding = "x"; length(padding) < 5000;) padding = padding padding
+    count = split(sizes, size)
+    for (s = 1; s <= count; s++) {
+      for (made = 0; made < 3000000 / (size[s] + 20); made++) {
+        word = " "
+        for (k = ++serial; length(word) < 6; k = int(k / 26)) word = word sprintf("%c", 97 + k % 26)
+        word = word substr(padding, 1, size[s] - 6)
+        printf "%s", word
+        if (made % 50 == 0) common[++commons] = word
+        if (made % 2000 == 0) for (c = 1; c <= commons; c++) printf "%s", common[c]
+      }
+    }
+  }'
+}
+
+# Prints the peak of encoding a file, in KB. Any further arguments are options for encode.
+peak() {
+  /usr/bin/time -f %M -o peak "$PROGRAM" encode -m merges -f u16 "$@" > /dev/null 2> report
+  cat peak
+}
+
+# With no merges a word has the most ids that it can.
+"$PROGRAM" train --vocab-size 256 -o merges < /dev/null
+
+words 6 6 6 6 > short
+words 1030 1030 1030 > long
+words 6 9 17 33 65 130 260 1030 4100 6 > changing
+
+for file in short long changing; do
+  uncached=$(peak "$file" --cache-memory 0)
+
+  # Reading in blocks keeps a run smaller than its input.
+  if [ "$uncached" -gt 6000 ]; then
+    echo "$file: a run with no cache took $uncached KB"
+    exit 1
+  fi
+
+  # In the largest, the Lru's tables have just doubled, which is when they waste the most.
+  for budget in 8192 20000 49200; do
+    taken=$(($(peak "$file" --cache-memory "${budget}K" --cache-entries 9999999) - uncached))
+    echo "$file: the cache took $taken KB of $budget"
+    test "$taken" -le "$budget"
+  done
+done

@@ -8,6 +8,23 @@ expect shown("a ") == "a| "
 expect shown("a \r\n    b\tc") == "a| \r\n   | b|\t|c"
 expect shown("déjà vu 東京 ...") == "déjà| vu| 東京| ..."
 
+// The rule for words shares this table with the code, so no proof would notice a slip in it.
+test "every byte is of the kind that it should be" {
+  for byte in u8(0)..=255 {
+    expected: Kind = if byte.is_letter() or byte > 127 {
+      :letter
+    } else if "0123456789".bytes.has(byte) {
+      :digit
+    } else if [9, 10, 11, 12, 13, 32].has(Int(byte)) {
+      :whitespace
+    } else {
+      :mark
+    }
+
+    expect kind(byte) == expected
+  }
+}
+
 table Sample | byte: u8 {
   space      | ' '
   newline    | '\n'

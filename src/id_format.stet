@@ -2,6 +2,8 @@
 // integers with nothing around them, which a training script can map straight into an array.
 import ./vocabulary { Id }
 
+part proofs/id_format
+
 pub table Format | max_id: Id {
   text           | 0xffff_ffff
   u16            | 0xffff
@@ -13,9 +15,28 @@ pub table Damage | message: LogLine {
   cut_short      | "the input ends partway through an id; is --format right?"
 }
 
+spec fn Format.spelling(self, id: Id) -> [u8] {
+  match self {
+    :text => signed_decimal(id) + ['\n']
+    :u16 => [u8.wrap(id), u8.wrap(id >> 8)]
+    :u32 => [u8.wrap(id), u8.wrap(id >> 8), u8.wrap(id >> 16), u8.wrap(id >> 24)]
+  }
+}
+
+// What a file of these ids holds.
+pub spec fn Format.written(self, ids: [Id]) -> [u8] { ids.flat_map(id => @spelling(id)) }
+
+pub spec fn Format.fits(self, ids: [Id]) -> Bool {
+  every id in ids { id <= @max_id }
+}
+
 pub fn Format.write(self, ids: [Id]) -> List<u8> {
+  claim result == @written(ids)
+
   var bytes = List<u8>()
-  for id in ids {
+  for done, id in ids {
+    invariant bytes == @written(ids[..done])
+
     match self {
       :text => {
         bytes.extend_number(id, 10)
@@ -29,8 +50,40 @@ pub fn Format.write(self, ids: [Id]) -> List<u8> {
   bytes
 }
 
+// Whether a file can be cut here without cutting an id in two.
+pub spec fn Format.can_cut(self, bytes: [u8], at: Int) -> Bool {
+  0 <= at <= bytes.size and match self {
+    :text => at == 0 or at == bytes.size or bytes[at - 1].is_space()
+    :u16 => at % 2 == 0 or at == bytes.size
+    :u32 => at % 4 == 0 or at == bytes.size
+  }
+}
+
+// Each part of a file that's cut between ids is the file of some of them.
+pub proof fn cutting_keeps_ids(format: Format, ids: [Id], at: Int) {
+  require format.can_cut(format.written(ids), at)
+
+  spec count = format.ids_before(ids, at)
+  claim format.written(ids[..count]) == format.written(ids)[..at]
+  claim format.written(ids[count..]) == format.written(ids)[at..]
+
+  cut_is_after_an_id(format, ids, at)
+  prove ids == ids[..count] + ids[count..]
+}
+
+// How many of the ids start in the first `size` bytes of their file.
+pub spec fn Format.ids_before(self, ids: [Id], size: Int) -> Int {
+  claim 0 <= result <= ids.size
+
+  if ids.size == 0 or size <= 0 { return 0 }
+  1 + @ids_before(ids[1..], size - @spelling(ids[0]).size)
+}
+
 // Returns how much of `bytes` is whole ids, whatever may follow it.
 pub fn Format.whole_size(self, bytes: [u8]) -> Size {
+  claim result <= bytes.size
+  claim every rest: List<u8> { @can_cut(bytes + rest, result) }
+
   match self {
     :text => if bytes.find_last_where(byte => byte.is_space()) is some(at) { at + 1 } else { 0 }
     :u16 => bytes.size - bytes.size % 2
@@ -40,12 +93,34 @@ pub fn Format.whole_size(self, bytes: [u8]) -> Size {
 
 fn parse_id(digits: [u8]) -> Id? { Id.of(try digits.parse_digits(10)) }
 
-// In text, any whitespace can separate the ids.
+// Any whitespace can separate the ids.
+fn read_text(bytes: [u8]) -> List<Id> {
+  spec words = bytes.word_list()
+  claim succeeds == every word in words { word.parse_digits(10) is some(n) and n <= 0xffff_ffff }
+  claim if succeeds {
+    result.size == words.size
+      and every index, id in result { words[index].parse_digits(10) == Int(id) }
+  }
+
+  bytes.words().map(digits => parse_id(digits) else fail Damage.not_an_id)
+}
+
 pub fn Format.read(self, bytes: [u8]) -> List<Id> {
+  // What was written is accepted, and reads back as the same ids.
+  claim every ids: List<Id> {
+    if @fits(ids) and bytes == @written(ids) { succeeds and result == ids }
+  }
+
+  prove every ids: List<Id> {
+    if @fits(ids) { @reads_as(@written(ids), ids) }
+  } by {
+    written_reads_back(self, ids)
+  }
+
   if self is not :text and @whole_size(bytes) < bytes.size { fail Damage.cut_short }
 
   match self {
-    :text => bytes.words().map(digits => parse_id(digits) else fail Damage.not_an_id)
+    :text => read_text(bytes)
     :u16 => List.filled_by(bytes.size / 2, index => Id(bytes.load_le16(2 * index)))
     :u32 => List.filled_by(bytes.size / 4, index => bytes.load_le32(4 * index))
   }

@@ -1,0 +1,61 @@
+// Why ids read back as they were written, whole or in blocks.
+part of id_format
+
+spec fn Format.reads_as(self, bytes: [u8], ids: [Id]) -> Bool {
+  match self {
+    :text => bytes.word_list().size == ids.size
+      and every index, id in ids { bytes.word_list()[index].parse_digits(10) == Int(id) }
+    :u16 => bytes.size == 2 * ids.size
+      and every index, id in ids { bytes[2 * index] + 256 * bytes[2 * index + 1] == id }
+    :u32 => bytes.size == 4 * ids.size and every index, id in ids {
+      bytes[4 * index]
+          + 0x100 * bytes[4 * index + 1]
+          + 0x1_0000 * bytes[4 * index + 2]
+          + 0x100_0000 * bytes[4 * index + 3]
+        == id
+    }
+  }
+}
+
+proof fn line_is_a_word(id: Id, rest: [u8]) {
+  claim (signed_decimal(id) + ['\n'] + rest).word_list() == [signed_decimal(id)] + rest.word_list()
+  claim signed_decimal(id).parse_digits(10) == Int(id)
+
+  number_reads_back(id, 0)
+  digits = signed_decimal(id)
+  text = digits + ['\n'] + rest
+  prove text.word_start(0) == 0
+  prove text.word_end(1) == digits.size
+  prove text[digits.size..] == ['\n'] + rest
+  prove (['\n'] + rest).word_list() == rest.word_list()
+}
+
+proof fn written_reads_back(format: Format, ids: [Id]) {
+  require format.fits(ids)
+  claim format.reads_as(format.written(ids), ids)
+  decreases ids.size
+
+  if ids.size > 0 {
+    written_reads_back(format, ids[1..])
+    prove ids == [ids[0]] + ids[1..]
+    prove format.written(ids) == format.spelling(ids[0]) + format.written(ids[1..])
+    line_is_a_word(ids[0], format.written(ids[1..]))
+  }
+}
+
+proof fn cut_is_after_an_id(format: Format, ids: [Id], at: Int) {
+  require format.can_cut(format.written(ids), at)
+  claim format.written(ids[..format.ids_before(ids, at)]).size == at
+  decreases ids.size
+
+  if ids.size > 0 and at > 0 {
+    first = format.spelling(ids[0])
+    prove ids == [ids[0]] + ids[1..]
+    prove format.written(ids) == first + format.written(ids[1..])
+    number_reads_back(ids[0], 0)
+    prove at >= first.size
+    cut_is_after_an_id(format, ids[1..], at - first.size)
+    count = format.ids_before(ids, at)
+    prove ids[..count] == [ids[0]] + ids[1..][..count - 1]
+  }
+}

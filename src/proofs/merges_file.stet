@@ -1,0 +1,115 @@
+// Why a saved vocabulary reads back.
+part of merges_file
+
+// Whether a line's word at `index` is this number.
+spec fn has_number(line: [u8], index: Int, number: Int) -> Bool {
+  0 <= index < line.word_list().size and line.word_list()[index].parse_digits(10) == number
+}
+
+spec fn are_lines_of(lines: [[u8]], saved: Vocabulary) -> Bool {
+  lines.size == saved.merges.size + 1
+    and lines[0] == heading_of(saved.size())
+    and every index in 1..lines.size {
+      pair = saved.merges[index - 1]
+      id = byte_tokens + index - 1
+      lines[index] == line_of(id, pair, saved.spellings[id])
+        and has_number(lines[index], 1, pair.left)
+        and has_number(lines[index], 2, pair.right)
+    }
+}
+
+spec fn is_printable(line: [u8]) -> Bool {
+  every byte in line { ' ' <= byte <= '~' }
+}
+
+proof fn word_ends_at_space(word: [u8], rest: [u8]) {
+  require word.size > 0, every byte in word { byte > ' ' }
+  claim (word + " " + rest).word_list() == [word] + rest.word_list()
+
+  text = word + " " + rest
+  prove text.word_start(0) == 0
+  prove text.word_end(1) == word.size
+  prove text[word.size..] == " " + rest
+  prove (" " + rest).word_list() == rest.word_list()
+}
+
+proof fn number_ends_at_space(number: Int, rest: [u8]) {
+  require 0 <= number <= 0xffff_ffff
+  claim (signed_decimal(number) + " " + rest).word_list()
+    == [signed_decimal(number)] + rest.word_list()
+  claim signed_decimal(number).parse_digits(10) == number and is_printable(signed_decimal(number))
+
+  number_reads_back(number, 0)
+  word_ends_at_space(signed_decimal(number), rest)
+}
+
+proof fn heading_has_size(size: TokenCount) {
+  claim has_number(heading_of(size), 3, size) and is_printable(heading_of(size))
+
+  rest = signed_decimal(size) + " " + "tokens"
+  number_ends_at_space(size, "tokens")
+  word_ends_at_space("of", rest)
+  word_ends_at_space("vocabulary", "of" + " " + rest)
+  word_ends_at_space("bpe", "vocabulary" + " " + ("of" + " " + rest))
+  prove heading_of(size) == "bpe" + " " + ("vocabulary" + " " + ("of" + " " + rest))
+}
+
+proof fn escapes_are_printable(spelling: [u8]) {
+  claim is_printable(spelling.flat_map(byte => escaped(byte)))
+
+  prove every byte in spelling { is_printable(escaped(byte)) }
+}
+
+proof fn line_has_pair(id: Int, pair: Pair, spelling: [u8]) {
+  require 0 <= id <= 0xffff_ffff
+
+  spec line = line_of(id, pair, spelling)
+  claim has_number(line, 1, pair.left) and has_number(line, 2, pair.right) and is_printable(line)
+
+  quoted = "\"" + spelling.flat_map(byte => escaped(byte)) + "\""
+  from_right = signed_decimal(pair.right) + " " + quoted
+  from_left = signed_decimal(pair.left) + " " + from_right
+  escapes_are_printable(spelling)
+  number_ends_at_space(pair.right, quoted)
+  number_ends_at_space(pair.left, from_right)
+  number_ends_at_space(id, from_left)
+  prove line == signed_decimal(id) + " " + from_left
+}
+
+proof fn lines_read_back(lines: [[u8]]) {
+  require every line in lines { is_printable(line) }
+  claim joined(lines).line_list() == lines
+  claim every byte in joined(lines) { byte < 128 }
+  decreases lines.size
+
+  if lines.size > 0 {
+    lines_read_back(lines[1..])
+    prove lines == [lines[0]] + lines[1..]
+    prove joined(lines) == lines[0] + "\n" + joined(lines[1..])
+    prove joined(lines).find_or_end('\n') == lines[0].size
+    prove joined(lines)[lines[0].size + 1..] == joined(lines[1..])
+  }
+}
+
+proof fn file_has_its_lines(saved: Vocabulary) {
+  claim is_utf8(written(saved)) and not written(saved).starts_with("\u{feff}")
+  claim are_lines_of(written(saved).line_list(), saved)
+
+  lines = lines_of(saved, saved.merges.size)
+  heading_has_size(saved.size())
+  prove every index in 1..lines.size {
+    pair = saved.merges[index - 1]
+    is_printable(lines[index])
+      and has_number(lines[index], 1, pair.left)
+      and has_number(lines[index], 2, pair.right)
+  } by {
+    line_has_pair(
+      byte_tokens + index - 1,
+      saved.merges[index - 1],
+      saved.spellings[byte_tokens + index - 1],
+    )
+  }
+
+  lines_read_back(lines)
+  utf8_ascii(written(saved))
+}

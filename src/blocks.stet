@@ -1,24 +1,83 @@
 // Reads an input of any size a block at a time.
 import io
+import system
+import ./id_format { Format }
+import ./words
 
 const block_size = 1 << 16
 
-// Passes all of the input to `handle`, in order. `whole_size` says how much of some bytes can be
-// handled without seeing what follows them, and the rest is kept for the next block.
-pub fn each_block<E>(
-  take input: io.Reader,
-  whole_size: fn([u8]) -> Size,
-  handle: fn([u8]) fails E | io.Error,
-) {
-  var wanted = block_size
-  while input.fill(wanted) >= wanted {
-    size = whole_size(input.buffered())
-    handle(input.buffered()[..size])
-    input.skip(size)
+// What an input is made of, and so what a block must not cut in two.
+pub type Unit = word | id(Format)
 
-    // Doubling keeps a very long word from being scanned again for every block of it.
-    wanted = max(block_size, 2 * input.buffered().size)
+pub spec fn Unit.can_cut(self, bytes: [u8], at: Int) -> Bool {
+  match self {
+    :word => words.can_cut(bytes, at)
+    :id(format) => format.can_cut(bytes, at)
+  }
+}
+
+fn Unit.whole_size(self, bytes: [u8]) -> Size {
+  claim result <= bytes.size
+  claim every rest: List<u8> { @can_cut(bytes + rest, result) }
+
+  match self {
+    :word => words.whole_size(bytes)
+    :id(format) => format.whole_size(bytes)
+  }
+}
+
+// Whether nothing of an input has been read yet, and all of it will be.
+pub spec fn is_unread(input: io.Reader) -> Bool {
+  input.position() == 0 and input.end == system.no_limit
+}
+
+pub type Blocks {
+  pub readonly input: io.Reader,
+  pub readonly unit: Unit,
+  pub readonly is_done: Bool = false,
+}
+
+pub fn Blocks.new(take input: io.Reader, unit: Unit) -> Blocks { Blocks { input, unit } }
+
+// Whether the input is still being read from the file that `earlier` was reading, in the same way.
+pub spec fn Blocks.reads(self, name: Str, unit: Unit) -> Bool {
+  @input.name == name and @input.end == system.no_limit and @unit == unit
+}
+
+// Returns the next block, which may be empty. After the last, `is_done` is true.
+pub fn Blocks.next(edit self) -> List<u8> fails io.Error {
+  spec start = (old @input.position())
+  claim never uses files except [files.read]
+  claim @input.name == old @input.name and @input.end == old @input.end and @unit == old @unit
+
+  // No byte is skipped or repeated, no unit is cut in two, and the last block ends with the file.
+  claim every contents: List<u8> {
+    if succeeds
+        and io.holds(@input.name, contents)
+        and @input.end == system.no_limit
+        and start <= contents.size {
+      @input.position() == start + result.size
+        and @input.position() <= contents.size
+        and result == contents[start..@input.position()]
+        and @unit.can_cut(contents[start..], result.size)
+        and (not @is_done or @input.position() == contents.size)
+    }
   }
 
-  handle(input.buffered())
+  // Doubling keeps a very long word from being scanned again for every block of it.
+  wanted = max(block_size, 2 * @input.buffered().size)
+  @is_done = @input.fill(wanted) < wanted
+  size = if @is_done { @input.buffered().size } else { @unit.whole_size(@input.buffered()) }
+  block = copy @input.buffered()[..size]
+  prove every contents: List<u8> {
+    if io.holds(@input.name, contents)
+        and @input.end == system.no_limit
+        and start <= contents.size {
+      start + @input.buffered().size <= contents.size
+        and contents[start..] == @input.buffered() + contents[start + @input.buffered().size..]
+    }
+  }
+
+  @input.skip(size)
+  block
 }

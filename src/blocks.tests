@@ -1,5 +1,4 @@
 import system { FakeDisk }
-import ./words
 
 with Fs, Disk, FileInfo, FileControl = FakeDisk.new()
 
@@ -8,12 +7,13 @@ test "a file has the same words in blocks as it has whole" {
   text = "\n".repeat(each(0..8)) + "ab  1. c".repeat(20_000) + "x".repeat(3 * block_size) + " end "
   io.save("text", text)
 
-  var found = List<List<u8>>(), blocks = 0
-  each_block(io.reader("text"), words.whole_size, block => {
+  var blocks = Blocks.new(io.reader("text"), :word), found = List<List<u8>>(), count = 0
+  while not blocks.is_done {
+    block = blocks.next()
     for word in words.split(block) { found.push(word) }
-    blocks += 1
-  })
+    count += 1
+  }
 
-  expect blocks > 2
+  expect count > 2
   expect found == words.split(text).map(word => copy word)
 }

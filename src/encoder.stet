@@ -1,6 +1,6 @@
 // Tokenizes text a word at a time, and keeps the ids of recent words.
 import ./merging { tokenized }
-import ./vocabulary { Id, Vocabulary, spelled }
+import ./vocabulary { Id, Pair, Vocabulary, spelled }
 import ./word_cache { Budget, WordCache }
 import ./words
 
@@ -20,8 +20,29 @@ pub fn Totals.report(self) -> Text {
     """
 }
 
+// A text's ids: those of each of its words in turn.
+pub spec fn encoded(merges: [Pair], text: [u8]) -> [Id] {
+  words.words_of(text).flat_map(word => tokenized(merges, word))
+}
+
+// A text's ids spell the text.
+pub proof fn nothing_is_lost(vocabulary: Vocabulary, text: [u8]) {
+  claim spelled(vocabulary.spellings, encoded(vocabulary.merges, text)) == text
+  claim every id in encoded(vocabulary.merges, text) { id < vocabulary.size() }
+  decreases text.size
+
+  if words.words_of(text).first() is some(word) {
+    rest = text[word.size..]
+    prove word.size > 0
+      and text == word + rest
+      and words.words_of(text) == [word] + words.words_of(rest)
+    merging.nothing_is_lost(vocabulary, word)
+    nothing_is_lost(vocabulary, rest)
+  }
+}
+
 pub type Encoder {
-  vocabulary: Vocabulary,
+  pub readonly vocabulary: Vocabulary,
   cache: WordCache,
   pub readonly totals: Totals = Totals {},
 }
@@ -52,7 +73,7 @@ fn Encoder.add_word(edit self, word: [u8], edit ids: List<Id>) {
 // Returns the ids for a text, which must not end partway through a word.
 pub fn Encoder.encode(edit self, text: [u8]) -> List<Id> {
   // The ids don't depend on what's in the cache.
-  claim result == words.split(text).flat_map(word => tokenized(@vocabulary.merges, word))
+  claim result == encoded(@vocabulary.merges, text)
 
   // Decoding them gives back the text.
   claim @vocabulary.decode(result) == text
@@ -65,13 +86,11 @@ pub fn Encoder.encode(edit self, text: [u8]) -> List<Id> {
   text_words = words.split(text)
   for index, word in text_words {
     invariant ids == text_words[..index].flat_map(each => tokenized(@vocabulary.merges, each))
-    invariant spelled(@vocabulary.spellings, ids) == text_words[..index].flat_map(each => each)
-    invariant every id in ids { id < @vocabulary.size() }
 
-    proof merging.nothing_is_lost(@vocabulary, word)
     @add_word(word, edit ids)
   }
 
+  proof nothing_is_lost(@vocabulary, text)
   @totals.bytes += text.size
   @totals.words += text_words.size
   @totals.tokens += ids.size

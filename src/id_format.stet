@@ -31,6 +31,7 @@ pub spec fn Format.fits(self, ids: [Id]) -> Bool {
 }
 
 pub fn Format.write(self, ids: [Id]) -> List<u8> {
+  proved require @fits(ids)
   claim result == @written(ids)
 
   var bytes = List<u8>()

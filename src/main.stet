@@ -3,14 +3,14 @@ import cli
 import file_details
 import io
 import settings
-import ./blocks { each_block }
+import ./blocks { is_unread }
 import ./encoder { Encoder }
 import ./id_format { Format }
 import ./merges_file
+import ./passes
 import ./training { Corpus }
 import ./vocabulary { TokenCount, UnknownId, Vocabulary, byte_tokens }
 import ./word_cache { Budget, MaxEntries }
-import ./words
 
 // Learns byte-pair merges from a corpus, and tokenizes text with them.
 type Command =
@@ -80,6 +80,8 @@ const output_is_input = Misuse { reason: "--out is one of the inputs" }
 
 // Opens a file, or standard input if there's none, unless it's the file that `out` will replace.
 fn open_input(input: cli.File?, out: Path?) -> io.Reader {
+  claim if succeeds { is_unread(result) }
+
   if input is some(named) {
     if out is some(path) and io.is_same_file(named.path(), path) { fail output_is_input }
     return io.reader(named.path())
@@ -97,14 +99,8 @@ fn open_input(input: cli.File?, out: Path?) -> io.Reader {
 
 fn read_corpus(files: [cli.File], out: Path?) -> Corpus {
   var corpus = Corpus.new()
-  if files.is_empty() {
-    each_block(open_input(none, out), words.whole_size, text => corpus.add(text))
-  }
-
-  for file in files {
-    each_block(open_input(file, out), words.whole_size, text => corpus.add(text))
-  }
-
+  if files.is_empty() { passes.count_words(edit corpus, open_input(none, out)) }
+  for file in files { passes.count_words(edit corpus, open_input(file, out)) }
   corpus
 }
 
@@ -127,6 +123,8 @@ fn train(options: Train) {
 }
 
 fn read_vocabulary(merges: cli.File, format: Format, out: Path?) -> Vocabulary {
+  claim if succeeds { result.size() - 1 <= format.max_id }
+
   vocabulary = merges_file.parse(open_input(merges, out).read_all())
   if vocabulary.size() - 1 > format.max_id {
     fail Misuse { reason: "{vocabulary.size()} tokens are too many for --format {format.name}" }
@@ -142,9 +140,7 @@ fn encode(options: Encode) {
 
   var encoder = Encoder.new(vocabulary, budget)
   io.save_or_print(out, add => {
-    each_block(open_input(options.file, out), words.whole_size, text => {
-      add(options.format.write(encoder.encode(text)))
-    })
+    _ = passes.encode(edit encoder, open_input(options.file, out), options.format, add)
   })
 
   io.print_error(encoder.totals.report())
@@ -155,15 +151,7 @@ fn decode(options: Decode) {
   format = options.format
   vocabulary = read_vocabulary(options.merges, format, out)
   io.save_or_print(out, add => {
-    each_block(
-      open_input(options.file, out),
-      bytes => format.whole_size(bytes),
-      bytes => {
-        // A few ids at a time, since a whole block of long tokens could spell gigabytes.
-        ids = format.read(bytes)
-        for batch in ids.chunks(32) { add(vocabulary.decode(batch)) }
-      },
-    )
+    _ = passes.decode(vocabulary, open_input(options.file, out), format, add)
   })
 }
 

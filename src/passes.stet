@@ -1,0 +1,177 @@
+// Each command's pass over a whole input.
+//
+// The claims are about a file that doesn't change while it's read, which is what `io.holds` says.
+// A pass that writes returns, for proofs, all that it has given to `add`.
+import io
+import ./blocks { Blocks, is_unread }
+import ./encoder { Encoder, encoded }
+import ./id_format { Format }
+import ./training { Corpus }
+import ./vocabulary { Id, Vocabulary, spelled }
+import ./words
+
+type Output = ProofOnly<List<u8>>
+
+fn emit(bytes: [u8], edit output: Output, add: fn([u8]) fails io.Error) {
+  claim if succeeds { output == old output + bytes }
+
+  add(bytes)
+  output = proof_only(output + bytes)
+}
+
+pub fn count_words(edit corpus: Corpus, take input: io.Reader) {
+  var blocks = Blocks.new(input, :word)
+  while not blocks.is_done { corpus.add(blocks.next()) }
+}
+
+pub fn encode(
+  edit encoder: Encoder,
+  take input: io.Reader,
+  format: Format,
+  add: fn([u8]) fails io.Error,
+) -> Output {
+  require encoder.vocabulary.size() - 1 <= format.max_id
+  proved require is_unread(input)
+  spec name = (old input.name)
+  spec merges = (old encoder.vocabulary.merges)
+  claim never uses files except [files.read, add]
+  claim identical(encoder.vocabulary, old encoder.vocabulary)
+
+  // A file gets the ids of its words, wherever its blocks end.
+  claim every contents: List<u8> {
+    if succeeds and io.holds(name, contents) { result == format.written(encoded(merges, contents)) }
+  }
+
+  var blocks = Blocks.new(input, :word), output: Output = proof_only([])
+  while not blocks.is_done {
+    invariant blocks.reads(name, :word) and identical(encoder.vocabulary, old encoder.vocabulary)
+    invariant every contents: List<u8> {
+      at = blocks.input.position()
+      if io.holds(name, contents) {
+        at <= contents.size
+          and (not blocks.is_done or at == contents.size)
+          and output + format.written(encoded(merges, contents[at..]))
+            == format.written(encoded(merges, contents))
+      }
+    }
+
+    spec start = blocks.input.position()
+    text = blocks.next()
+    spec end = blocks.input.position()
+    prove every contents: List<u8> {
+      if io.holds(name, contents) {
+        format.written(encoded(merges, contents[start..]))
+          == format.written(encoded(merges, text))
+            + format.written(encoded(merges, contents[end..]))
+      }
+    } by {
+      words.cutting_keeps_words(contents[start..], text.size)
+      prove contents[start..][..text.size] == text
+        and contents[start..][text.size..] == contents[end..]
+      prove encoded(merges, contents[start..])
+        == encoded(merges, text) + encoded(merges, contents[end..])
+    }
+
+    emit(format.write(encoder.encode(text)), edit output, add)
+  }
+
+  output
+}
+
+// A few ids at a time, since a whole block of long tokens could spell gigabytes.
+fn emit_decoded(
+  vocabulary: Vocabulary,
+  ids: [Id],
+  edit output: Output,
+  add: fn([u8]) fails io.Error,
+) {
+  claim if succeeds { output == old output + spelled(vocabulary.spellings, ids) }
+  claim if every id in ids { id < vocabulary.size() } { succeeds or fails io.Error }
+
+  for batch in ids.chunks(32) {
+    invariant output + spelled(vocabulary.spellings, _rest.remaining().flat_map(each => each))
+      == old output + spelled(vocabulary.spellings, ids)
+
+    emit(vocabulary.decode(batch), edit output, add)
+  }
+}
+
+// Whether a file holds these ids, and the vocabulary and the format have room for them all.
+spec fn is_file_of(contents: [u8], ids: [Id], vocabulary: Vocabulary, format: Format) -> Bool {
+  contents == format.written(ids)
+    and format.fits(ids)
+    and every id in ids { id < vocabulary.size() }
+}
+
+pub fn decode(
+  vocabulary: Vocabulary,
+  take input: io.Reader,
+  format: Format,
+  add: fn([u8]) fails io.Error,
+) -> Output {
+  proved require is_unread(input)
+  spec name = (old input.name)
+  claim never uses files except [files.read, add]
+
+  // A file of this vocabulary's ids is never refused, and gives the bytes that they spell.
+  claim every contents: List<u8> {
+    every ids: List<Id> {
+      if io.holds(name, contents) and is_file_of(contents, ids, vocabulary, format) {
+        fails io.Error or (succeeds and result == spelled(vocabulary.spellings, ids))
+      }
+    }
+  }
+
+  var blocks = Blocks.new(input, :id(format)), output: Output = proof_only([])
+  spec var count = 0
+  while not blocks.is_done {
+    invariant blocks.reads(name, :id(format)) and count >= 0
+    invariant every contents: List<u8> {
+      every ids: List<Id> {
+        at = blocks.input.position()
+        if io.holds(name, contents) and is_file_of(contents, ids, vocabulary, format) {
+          at <= contents.size
+            and count <= ids.size
+            and (not blocks.is_done or count == ids.size)
+            and contents[at..] == format.written(ids[count..])
+            and output == spelled(vocabulary.spellings, ids[..count])
+        }
+      }
+    }
+
+    spec start = blocks.input.position()
+    bytes = blocks.next()
+    spec end = blocks.input.position()
+    prove every contents: List<u8> {
+      every ids: List<Id> {
+        if io.holds(name, contents) and is_file_of(contents, ids, vocabulary, format) {
+          upto = count + format.ids_before(ids[count..], bytes.size)
+          format.fits(ids[count..upto])
+            and bytes == format.written(ids[count..upto])
+            and contents[end..] == format.written(ids[upto..])
+            and (not blocks.is_done or upto == ids.size)
+        }
+      }
+    } by {
+      id_format.cutting_keeps_ids(format, ids[count..], bytes.size)
+    }
+
+    block_ids = format.read(bytes)
+    emit_decoded(vocabulary, block_ids, edit output, add)
+    spec count += block_ids.size
+  }
+
+  output
+}
+
+// The link between the claims above: what `encode` writes for any file is a file that `decode`
+// accepts, and turns back into the same bytes.
+pub proof fn round_trip(vocabulary: Vocabulary, format: Format, original: [u8]) {
+  require vocabulary.size() - 1 <= format.max_id
+
+  spec ids = encoded(vocabulary.merges, original)
+  claim is_file_of(format.written(ids), ids, vocabulary, format)
+  claim spelled(vocabulary.spellings, ids) == original
+
+  encoder.nothing_is_lost(vocabulary, original)
+}

@@ -1,3 +1,5 @@
+import random
+import ./merging
 import ./samples { Letter, text_of }
 
 fn learn_from(texts: [[u8]], size: TokenCount) -> Vocabulary {
@@ -80,4 +82,33 @@ test "matches a plain version, in either order of the texts" (
   size = 256 + Int(limit)
   expect spelled_merges(learn_from(texts.map(text => text[..]), size)) == expected
   expect spelled_merges(learn_from(texts.reversed().map(text => text[..]), size)) == expected
+}
+
+// Letters on both sides of 0x80, the lowest and highest bytes, and each other kind of word.
+const alphabet: [u8] = ['a', 'b', 'B', 0x80, 0xff, 0, '.', '0', '9', ' ', '\n']
+
+fn check_against_plain(text: [u8]) {
+  vocabulary = learn_from([text], 256 + 60)
+  expect spelled_merges(vocabulary) == plain_merges([copy text], 60)
+
+  // No two tokens are spelled alike, and the encoder can make each one.
+  expect Set.of(vocabulary.spellings).size == vocabulary.size()
+  for id, spelling in vocabulary.spellings {
+    expect merging.tokenize(vocabulary, spelling) == [Id(id)]
+  }
+}
+
+test "matches a plain version on any bytes" (bytes: List<u8>) { check_against_plain(bytes) }
+
+test "matches a plain version on repeated words of every kind" (seed: u64) {
+  var rng = random.new(seed), pieces = List<List<u8>>(), text = List<u8>()
+  for _ in 0..12 {
+    first = rng.below(alphabet.size)
+    pieces.push(
+      List.filled_by(1 + rng.below(5), _ => alphabet[(first + rng.below(3)) % alphabet.size])
+    )
+  }
+
+  for _ in 0..40 { text.extend(pieces[rng.below(pieces.size)]) }
+  check_against_plain(text)
 }

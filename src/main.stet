@@ -8,9 +8,10 @@ import ./encoder { Encoder }
 import ./id_format { Format }
 import ./merges_file
 import ./passes
-import ./training { Corpus }
+import ./training
 import ./vocabulary { TokenCount, UnknownId, Vocabulary, byte_tokens }
 import ./word_cache { Budget, MaxEntries }
+import ./word_counts { Corpus }
 
 // Learns byte-pair merges from a corpus, and tokenizes text with them.
 type Command =

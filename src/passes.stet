@@ -6,9 +6,9 @@ import io
 import ./blocks { Blocks, is_unread }
 import ./encoder { Encoder, encoded }
 import ./id_format { Format }
-import ./training { Corpus }
 import ./vocabulary { Id, Vocabulary, spelled }
-import ./words
+import ./word_counts { Corpus }
+import ./words { words_of }
 
 type Output = ProofOnly<List<u8>>
 
@@ -19,9 +19,62 @@ fn emit(bytes: [u8], edit output: Output, add: fn([u8]) fails io.Error) {
   output = proof_only(output + bytes)
 }
 
+// Returns the next block of a text.
+fn next_words(edit blocks: Blocks) -> List<u8> {
+  spec name = (old blocks.input.name)
+  spec start = (old blocks.input.position())
+  proved require blocks.reads(blocks.input.name, :word)
+  claim blocks.reads(name, :word)
+  claim every contents: List<u8> {
+    end = blocks.input.position()
+    if succeeds and io.holds(name, contents) and start <= contents.size {
+      end <= contents.size
+        and (not blocks.is_done or end == contents.size)
+        and words_of(contents[start..]) == words_of(result) + words_of(contents[end..])
+    }
+  }
+
+  text = blocks.next()
+  spec end = blocks.input.position()
+  prove every contents: List<u8> {
+    if io.holds(name, contents) and start <= contents.size {
+      words_of(contents[start..]) == words_of(text) + words_of(contents[end..])
+    }
+  } by {
+    words.cutting_keeps_words(contents[start..], text.size)
+    prove contents[start..][..text.size] == text
+      and contents[start..][text.size..] == contents[end..]
+  }
+
+  text
+}
+
 pub fn count_words(edit corpus: Corpus, take input: io.Reader) {
+  proved require is_unread(input)
+  spec name = (old input.name)
+  claim never uses files except [files.read]
+
+  // A file has the same words in blocks as it has whole.
+  claim every contents: List<u8> {
+    if succeeds and io.holds(name, contents) {
+      corpus.words == old corpus.words + words_of(contents)
+    }
+  }
+
   var blocks = Blocks.new(input, :word)
-  while not blocks.is_done { corpus.add(blocks.next()) }
+  while not blocks.is_done {
+    invariant blocks.reads(name, :word)
+    invariant every contents: List<u8> {
+      at = blocks.input.position()
+      if io.holds(name, contents) {
+        at <= contents.size
+          and (not blocks.is_done or at == contents.size)
+          and corpus.words + words_of(contents[at..]) == old corpus.words + words_of(contents)
+      }
+    }
+
+    corpus.add(next_words(edit blocks))
+  }
 }
 
 pub fn encode(
@@ -56,20 +109,12 @@ pub fn encode(
     }
 
     spec start = blocks.input.position()
-    text = blocks.next()
-    spec end = blocks.input.position()
+    text = next_words(edit blocks)
     prove every contents: List<u8> {
       if io.holds(name, contents) {
-        format.written(encoded(merges, contents[start..]))
-          == format.written(encoded(merges, text))
-            + format.written(encoded(merges, contents[end..]))
+        encoded(merges, contents[start..])
+          == encoded(merges, text) + encoded(merges, contents[blocks.input.position()..])
       }
-    } by {
-      words.cutting_keeps_words(contents[start..], text.size)
-      prove contents[start..][..text.size] == text
-        and contents[start..][text.size..] == contents[end..]
-      prove encoded(merges, contents[start..])
-        == encoded(merges, text) + encoded(merges, contents[end..])
     }
 
     emit(format.write(encoder.encode(text)), edit output, add)

@@ -4,16 +4,7 @@
 // places in those words, so a merge only visits the tokens that it changes.
 import ./chain { Chain }
 import ./vocabulary { Id, Pair, TokenCount, Vocabulary }
-import ./words
-
-pub type Corpus { counts: Map<List<u8>, Int> }
-
-pub fn Corpus.new() -> Corpus { Corpus { counts: Map() } }
-
-// Counts the words in a text, which must not end partway through one.
-pub fn Corpus.add(edit self, text: [u8]) {
-  for word in words.split(text) { @counts.increment(word) }
-}
+import ./word_counts { Corpus }
 
 type Word { chain: Chain, count: Int }
 type Place { word: Size, at: Int }
@@ -27,7 +18,7 @@ type PairIndex { words: List<Word>, pairs: Map<Pair, Occurrences>, fresh: Set<Pa
 
 fn PairIndex.new(take corpus: Corpus) -> PairIndex {
   var index = PairIndex { words: [], pairs: Map(), fresh: Set() }
-  for (bytes, count) in (take corpus.counts).into_list() {
+  for (bytes, count) in (take corpus).into_counts() {
     word = index.words.size
     index.words.push(Word { chain: Chain.new(bytes), count })
     for at in 0..bytes.size { index.count_pair(Place { word, at }) }

@@ -1,52 +1,139 @@
 // Learns merges from a corpus.
 import ./pair_index { PairIndex }
-import ./vocabulary { Pair, TokenCount, Vocabulary }
+import ./tally { Tally }
+import ./training_rule { bytes_of, follows_rule, frequency, is_next }
+import ./vocabulary { Id, Pair, TokenCount, Vocabulary }
 import ./word_counts { Corpus }
+
+part proofs/training
 
 // A pair, with the count that it had when it was queued.
 type Candidate { pair: Pair, count: Int }
 
-// The more frequent pair goes first, and then the one whose bytes sort first. Training never
-// spells two tokens alike, since the same bytes are merged the same way wherever they are, so
-// tokens with different ids never tie.
+// The more frequent pair goes first, and then the one whose bytes sort first.
 fn goes_before(spellings: [List<u8>], a: Candidate, b: Candidate) -> Bool {
   if a.count != b.count { return a.count > b.count }
-  if a.pair.left != b.pair.left { return spellings[a.pair.left] < spellings[b.pair.left] }
+  if a.pair.left != b.pair.left and spellings[a.pair.left] != spellings[b.pair.left] {
+    return spellings[a.pair.left] < spellings[b.pair.left]
+  }
+
   spellings[a.pair.right] < spellings[b.pair.right]
 }
 
-// Removes and returns the pair to merge next, or none if no word has two tokens left.
-fn next_pair(edit queue: Heap<Candidate>, edit index: PairIndex, spellings: [List<u8>]) -> Pair? {
-  for pair in index.take_fresh() {
-    count = index.tally.count(pair)
-    if count > 0 {
-      queue.push(Candidate { pair, count }, (a, b) => goes_before(spellings, a, b))
+// Queues a pair with the count that it has now, if it still occurs.
+fn offer(edit queue: Heap<Candidate>, spellings: [List<u8>], tally: Tally, pair: Pair) {
+  proved require is_ordered(queue.items(), spellings), are_spelled(tally, spellings)
+  claim is_ordered(queue.items(), spellings) and is_queued(queue.items(), tally, pair)
+  claim every other: Pair {
+    if is_queued((old queue).items(), tally, other) { is_queued(queue.items(), tally, other) }
+  }
+
+  count = tally.count(pair)
+  if count > 0 {
+    queue.push(Candidate { pair, count }, (a, b) => goes_before(spellings, a, b))
+  }
+}
+
+fn offer_fresh(edit queue: Heap<Candidate>, spellings: [List<u8>], edit index: PairIndex) {
+  proved require is_ordered(queue.items(), spellings), are_spelled(index.tally, spellings)
+  proved require every pair: Pair {
+    index.tally.fresh.has(pair) or is_queued(queue.items(), index.tally, pair)
+  }
+
+  claim is_ordered(queue.items(), spellings) and are_spelled(index.tally, spellings)
+  claim every pair: Pair { is_queued(queue.items(), index.tally, pair) }
+  claim every pair: Pair { index.tally.count(pair) == (old index.tally).count(pair) }
+  claim index.corpus == old index.corpus and index.merges == old index.merges
+
+  fresh = index.take_fresh()
+  for pair in fresh {
+    invariant is_ordered(queue.items(), spellings)
+    invariant every other: Pair {
+      _rest.has(other) or is_queued(queue.items(), index.tally, other)
     }
+
+    offer(edit queue, spellings, index.tally, pair)
+  }
+}
+
+// Removes and returns the pair to merge next, or none if no word has two tokens left.
+fn next_pair(edit queue: Heap<Candidate>, spellings: [List<u8>], tally: Tally) -> Pair? {
+  proved require is_ordered(queue.items(), spellings), are_spelled(tally, spellings)
+  proved require every pair: Pair { is_queued(queue.items(), tally, pair) }
+  claim is_ordered(queue.items(), spellings)
+  claim every pair: Pair { result == pair or is_queued(queue.items(), tally, pair) }
+  claim if result is some(best) {
+    is_best(tally, spellings, best)
+  } else {
+    every pair: Pair { tally.count(pair) == 0 }
   }
 
   // A queued pair's count can only fall, so the first one that's still right is the highest.
   loop {
-    Candidate { pair, count: queued } = try queue.pop((a, b) => goes_before(spellings, a, b))
-    count = index.tally.count(pair)
-    if count == 0 { continue }
-    if count == queued { return pair }
+    invariant is_ordered(queue.items(), spellings)
+    invariant every pair: Pair { is_queued(queue.items(), tally, pair) }
 
-    queue.push(Candidate { pair, count }, (a, b) => goes_before(spellings, a, b))
+    spec queued = queue.items()
+    Candidate { pair, count } = try queue.pop((a, b) => goes_before(spellings, a, b))
+    prove every other: Pair { other == pair or is_queued(queue.items(), tally, other) }
+    if tally.count(pair) == count {
+      proof first_is_best(queued, spellings, tally, Candidate { pair, count })
+      return pair
+    }
+
+    offer(edit queue, spellings, tally, pair)
   }
 }
 
 // Learns merges until the vocabulary has `size` tokens, or the corpus has no pairs left.
 pub fn learn(take corpus: Corpus, size: TokenCount) -> Vocabulary {
+  spec words = (old corpus.words)
+
+  // Each merge is of the most frequent pair, and a tie goes to the pair whose bytes sort first.
+  claim follows_rule(words, result.merges)
+
+  // It stops short of the size only when no pair is left.
   claim result.size() <= size
+  claim result.size() == size or every pair: Pair { frequency(words, result.merges, pair) == 0 }
 
   var vocabulary = Vocabulary.new(), index = PairIndex.new(corpus), queue = Heap<Candidate>()
   while vocabulary.size() < size {
-    pair = next_pair(edit queue, edit index, vocabulary.spellings) else break
+    invariant vocabulary.size() <= size
+    invariant index.corpus == words and index.merges == vocabulary.merges
+    invariant follows_rule(words, vocabulary.merges)
+    invariant is_ordered(queue.items(), vocabulary.spellings)
+    invariant every pair: Pair {
+      index.tally.fresh.has(pair) or is_queued(queue.items(), index.tally, pair)
+    }
+
+    invariant every pair in vocabulary.merges { index.tally.count(pair) == 0 }
+
+    proof counted_pairs_are_spelled(index, vocabulary)
+    offer_fresh(edit queue, vocabulary.spellings, edit index)
+    pair = next_pair(edit queue, vocabulary.spellings, index.tally) else {
+      prove every each: Pair { frequency(words, vocabulary.merges, each) == 0 } by {
+        pair_index.counts_are_right(index, each)
+      }
+
+      return vocabulary
+    }
+
+    proof best_is_next(index, vocabulary, pair)
+    spec earlier = vocabulary
+    spec counted = index.tally
+
+    // So the panic below can't happen.
+    prove max(pair.left, pair.right) < vocabulary.size() and not vocabulary.merges.has(pair)
     id = vocabulary.add_merge(pair) catch _ {
       panic("a pair that occurs is made of known tokens, and hasn't been merged")
     }
 
+    proof order_is_kept(queue.items(), earlier.spellings, vocabulary.spellings)
+    prove vocabulary.merges[..earlier.merges.size] == earlier.merges
     index.merge(pair, id)
+    prove every each in earlier.merges {
+      not pair_index.has_part(each, id) and counted.count(each) == 0
+    }
   }
 
   vocabulary

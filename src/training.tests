@@ -1,7 +1,6 @@
 import random
 import ./merging
 import ./samples { Letter, text_of }
-import ./vocabulary { Id }
 import ./words
 
 fn learn_from(texts: [[u8]], size: TokenCount) -> Vocabulary {

@@ -13,6 +13,9 @@ import ./vocabulary { TokenCount, UnknownId, Vocabulary, byte_tokens }
 import ./word_cache { Budget, MaxEntries }
 import ./word_counts { Corpus }
 
+// A file is only ever written by a save that's all or nothing.
+claim never uses files except [files.read, io.save_or_print]
+
 // Learns byte-pair merges from a corpus, and tokenizes text with them.
 type Command =
   | train(Train)    // learn merges from the files, or from standard input

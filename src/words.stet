@@ -68,6 +68,12 @@ pub proof fn cutting_keeps_words(text: [u8], at: Int) {
   }
 }
 
+// No word ends inside a UTF-8 character, all of whose bytes are above 127 if it has several.
+pub proof fn no_character_is_cut(text: [u8], at: Int) {
+  require 0 < at < text.size, text[at - 1] > 127, text[at] > 127
+  claim not is_break(text, at)
+}
+
 fn is_leading_space(text: [u8], at: Size) -> Bool {
   at + 1 < text.size and text[at] == ' ' and kind(text[at + 1]) != :whitespace
 }

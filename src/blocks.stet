@@ -39,7 +39,7 @@ pub type Blocks {
 
 pub fn Blocks.new(take input: io.Reader, unit: Unit) -> Blocks { Blocks { input, unit } }
 
-// Whether the input is still being read from the file that `earlier` was reading, in the same way.
+// Whether this reads the named file to its end, in blocks of this unit.
 pub spec fn Blocks.reads(self, name: Str, unit: Unit) -> Bool {
   @input.name == name and @input.end == system.no_limit and @unit == unit
 }

@@ -33,9 +33,6 @@ pub proof fn nothing_is_lost(vocabulary: Vocabulary, text: [u8]) {
 
   if words.words_of(text).first() is some(word) {
     rest = text[word.size..]
-    prove word.size > 0
-      and text == word + rest
-      and words.words_of(text) == [word] + words.words_of(rest)
     merging.nothing_is_lost(vocabulary, word)
     nothing_is_lost(vocabulary, rest)
   }

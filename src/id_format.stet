@@ -35,9 +35,7 @@ pub fn Format.write(self, ids: [Id]) -> List<u8> {
   claim result == @written(ids)
 
   var bytes = List<u8>()
-  for done, id in ids {
-    invariant bytes == @written(ids[..done])
-
+  for id in ids {
     match self {
       :text => {
         bytes.extend_number(id, 10)
@@ -69,7 +67,6 @@ pub proof fn cutting_keeps_ids(format: Format, ids: [Id], at: Int) {
   claim format.written(ids[count..]) == format.written(ids)[at..]
 
   cut_is_after_an_id(format, ids, at)
-  prove ids == ids[..count] + ids[count..]
 }
 
 // How many of the ids start in the first `size` bytes of their file.

@@ -29,8 +29,6 @@ pub type PairIndex {
 // The tally has each pair's frequency in the whole corpus, after the merges so far.
 pub proof fn counts_are_right(index: PairIndex, pair: Pair) {
   claim index.tally.count(pair) == frequency(index.corpus, index.merges, pair)
-
-  totals_agree(index.words, index.counts, index.merges, pair)
 }
 
 pub fn PairIndex.new(take corpus: Corpus) -> PairIndex {
@@ -43,13 +41,7 @@ pub fn PairIndex.new(take corpus: Corpus) -> PairIndex {
   counts = (take corpus).into_counts()
   spec all_counts = counts
   var words = List<Word>(), tally = Tally.new()
-  for done, (bytes, count) in take counts {
-    invariant are_trained(words, all_counts[..done], [])
-    invariant is_exact(tally, words) and lists_all(tally, words)
-    invariant every pair: Pair { tally.count(pair) == 0 or tally.fresh.has(pair) }
-
-    add_word(edit words, edit tally, bytes, count)
-  }
+  for (bytes, count) in take counts { add_word(edit words, edit tally, bytes, count) }
 
   PairIndex {
     words,
@@ -173,7 +165,6 @@ fn Word.join(edit self, place: Place, pair: Pair, id: Id, edit tally: Tally) {
     if @chain.pair_at(at) is some(each) {
       prove not index - 1 <= @chain.index_of(at) <= index + 1
       others_remain(tokens, index, each, @chain.index_of(at))
-      prove lost(tokens, index, each) < occurrences(tokens, each)
     }
   }
 
@@ -187,9 +178,6 @@ fn Word.join(edit self, place: Place, pair: Pair, id: Id, edit tally: Tally) {
   }
 
   prove @chain.pair_at(before.at) == pair_of(joined(tokens, index, id), index - 1)
-  prove @chain.pair_at(place.at) == pair_of(joined(tokens, index, id), index)
-  prove if @chain.pair_at(before.at) is some(each) { has_part(each, id) }
-  prove if @chain.pair_at(place.at) is some(each) { has_part(each, id) }
 
   tally.add(@chain.pair_at(before.at), before, @count)
   tally.add(@chain.pair_at(place.at), place, @count)
@@ -230,7 +218,6 @@ fn merge_first(edit words: List<Word>, edit tally: Tally, left: [Place], pair: P
   if words[place.word].chain.pair_at(place.at) != pair { return }
 
   spec was = words[place.word]
-  proof neighbors(was.chain, place.at)
   prove pair.left != pair.right
     or pair_in(words, Place { ..place, at: was.chain.previous(place.at) }) != pair
   proof joining_is_undone(was.chain.tokens, was.chain.index_of(place.at), pair, id)

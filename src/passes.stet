@@ -42,8 +42,6 @@ fn next_words(edit blocks: Blocks) -> List<u8> {
     }
   } by {
     words.cutting_keeps_words(contents[start..], text.size)
-    prove contents[start..][..text.size] == text
-      and contents[start..][text.size..] == contents[end..]
   }
 
   text
@@ -63,7 +61,6 @@ pub fn count_words(edit corpus: Corpus, take input: io.Reader) {
 
   var blocks = Blocks.new(input, :word)
   while not blocks.is_done {
-    invariant blocks.reads(name, :word)
     invariant every contents: List<u8> {
       at = blocks.input.position()
       if io.holds(name, contents) {
@@ -97,7 +94,6 @@ pub fn encode(
 
   var blocks = Blocks.new(input, :word), output: Output = proof_only([])
   while not blocks.is_done {
-    invariant blocks.reads(name, :word) and identical(encoder.vocabulary, old encoder.vocabulary)
     invariant every contents: List<u8> {
       at = blocks.input.position()
       if io.holds(name, contents) {
@@ -108,15 +104,7 @@ pub fn encode(
       }
     }
 
-    spec start = blocks.input.position()
     text = next_words(edit blocks)
-    prove every contents: List<u8> {
-      if io.holds(name, contents) {
-        encoded(merges, contents[start..])
-          == encoded(merges, text) + encoded(merges, contents[blocks.input.position()..])
-      }
-    }
-
     emit(format.write(encoder.encode(text)), edit output, add)
   }
 

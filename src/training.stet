@@ -47,7 +47,6 @@ fn offer_fresh(edit queue: Heap<Candidate>, spellings: [List<u8>], edit index: P
 
   fresh = index.take_fresh()
   for pair in fresh {
-    invariant is_ordered(queue.items(), spellings)
     invariant every other: Pair {
       _rest.has(other) or is_queued(queue.items(), index.tally, other)
     }
@@ -73,13 +72,8 @@ fn next_pair(edit queue: Heap<Candidate>, spellings: [List<u8>], tally: Tally) -
     invariant is_ordered(queue.items(), spellings)
     invariant every pair: Pair { is_queued(queue.items(), tally, pair) }
 
-    spec queued = queue.items()
     Candidate { pair, count } = try queue.pop((a, b) => goes_before(spellings, a, b))
-    prove every other: Pair { other == pair or is_queued(queue.items(), tally, other) }
-    if tally.count(pair) == count {
-      proof first_is_best(queued, spellings, tally, Candidate { pair, count })
-      return pair
-    }
+    if tally.count(pair) == count { return pair }
 
     offer(edit queue, spellings, tally, pair)
   }

@@ -92,9 +92,9 @@ pub proof fn no_two_tokens_are_alike(words: [List<u8>], merges: [Pair], a: Id, b
   require are_known(merges, [a, b]), a != b
   claim bytes_of(merges, a) != bytes_of(merges, b)
 
+  // Each token is settled, and only one list of settled tokens spells any given bytes.
   token_is_settled(words, merges, a)
-  token_is_settled(words, merges, b)
-  prove text_of(merges, [a]) == bytes_of(merges, a) and text_of(merges, [b]) == bytes_of(merges, b)
+  token_is_settled(words, merges, b)  // As for `a`.
   if bytes_of(merges, a) == bytes_of(merges, b) { settled_tokens_are_unique(merges, [a], [b]) }
 }
 
@@ -115,7 +115,6 @@ pub proof fn training_is_deterministic(
     last = merges.size - 1
     training_is_deterministic(words, merges[..last], reordered, others[..last])
     next_pair_is_unique(words, reordered, merges[..last], merges[last], others[last])
-    prove merges == merges[..last] + [merges[last]] and others == others[..last] + [others[last]]
   }
 }
 
@@ -125,5 +124,4 @@ pub proof fn spelling_agrees(vocabulary: Vocabulary, id: Id) {
   claim vocabulary.spellings[id] == bytes_of(vocabulary.merges, id)
 
   spelling_agrees_so_far(vocabulary, vocabulary.merges.size, id)
-  prove vocabulary.merges[..vocabulary.merges.size] == vocabulary.merges
 }

@@ -97,7 +97,7 @@ pub fn Vocabulary.decode(self, ids: [Id]) -> List<u8> {
   bytes
 }
 
-// Whether the ids decode to these bytes. It allocates nothing.
+// Whether the ids decode to these bytes, which is quicker than decoding them.
 pub fn Vocabulary.spells(self, ids: [Id], bytes: [u8]) -> Bool {
   claim result == (spelled(@spellings, ids) == bytes)
 
@@ -105,7 +105,6 @@ pub fn Vocabulary.spells(self, ids: [Id], bytes: [u8]) -> Bool {
   for done, id in ids {
     invariant spelled(@spellings, ids[..done]) + rest == bytes
 
-    prove ids == ids[..done] + [id] + ids[done + 1..]
     rest = rest.strip_prefix(@spellings[id]) else return false
   }
 

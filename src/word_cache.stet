@@ -40,11 +40,7 @@ fn key_of(word: [u8]) -> Int {
   if word.size > max_short_size { return -1 - Int(fnv.hash_64(word) >> 1) }
 
   var key = 1
-  for at, byte in word {
-    invariant key == packed(word[..at])
-
-    key = 256 * key + byte
-  }
+  for byte in word { key = 256 * key + byte }
 
   key
 }
@@ -131,10 +127,6 @@ fn WordCache.compact(edit self) {
   var kept = List<Id>()
   kept.reserve_exact(2 * @recent.max_weight)
   for index in 0..@recent.size() {
-    invariant lru.is_well_formed(@recent) and lru.is_within_limits(@recent)
-    invariant @recent.entries.size == old @recent.entries.size
-    invariant @recent.max_entries == old @recent.max_entries
-    invariant @recent.max_weight == old @recent.max_weight
     invariant every at, entry in @recent.entries {
       was = (old @recent.entries)[at]
       entry.key == was.key
@@ -152,7 +144,6 @@ fn WordCache.compact(edit self) {
     start = kept.size
     kept.extend(@store[span.start..span.end])
     (span.start, span.end) = (start, kept.size)
-    prove lru.has_same_entries_except_value_at(@recent, before, index)
     proof lru.value_of_after_update(@recent, before, index, 0)
   }
 

@@ -30,11 +30,7 @@ fn Corpus.add_word(edit self, word: [u8]) {
 pub fn Corpus.add(edit self, text: [u8]) {
   claim @words == old @words + words_of(text)
 
-  for done, word in split(text) {
-    invariant @words == old @words + words_of(text)[..done]
-
-    @add_word(word)
-  }
+  for word in split(text) { @add_word(word) }
 }
 
 pub type Counted = (List<u8>, Int)
@@ -52,8 +48,5 @@ pub spec fn stand_for(counts: [Counted], words: [List<u8>]) -> Bool {
 pub fn Corpus.into_counts(take self) -> List<Counted> {
   claim stand_for(result, old @words)
 
-  spec entries = @counts.entry_list()
-  counts = (take @counts).into_list()
-  prove counts == entries.map(entry => (entry.key, entry.value))
-  counts
+  (take @counts).into_list()
 }

@@ -64,7 +64,6 @@ pub proof fn cutting_keeps_words(text: [u8], at: Int) {
     end = word_end(text, 1)
     first_word_is_kept(text, at, 1)
     cutting_keeps_words(text[end..], at - end)
-    prove text[end..][..at - end] == text[..at][end..] and text[end..][at - end..] == text[at..]
   }
 }
 

@@ -17,19 +17,6 @@ spec fn Format.reads_as(self, bytes: [u8], ids: [Id]) -> Bool {
   }
 }
 
-proof fn line_is_a_word(id: Id, rest: [u8]) {
-  claim (signed_decimal(id) + ['\n'] + rest).word_list() == [signed_decimal(id)] + rest.word_list()
-  claim signed_decimal(id).parse_digits(10) == Int(id)
-
-  number_reads_back(id, 0)
-  digits = signed_decimal(id)
-  text = digits + ['\n'] + rest
-  prove text.word_start(0) == 0
-  prove text.word_end(1) == digits.size
-  prove text[digits.size..] == ['\n'] + rest
-  prove (['\n'] + rest).word_list() == rest.word_list()
-}
-
 proof fn written_reads_back(format: Format, ids: [Id]) {
   require format.fits(ids)
   claim format.reads_as(format.written(ids), ids)
@@ -39,7 +26,6 @@ proof fn written_reads_back(format: Format, ids: [Id]) {
     written_reads_back(format, ids[1..])
     prove ids == [ids[0]] + ids[1..]
     prove format.written(ids) == format.spelling(ids[0]) + format.written(ids[1..])
-    line_is_a_word(ids[0], format.written(ids[1..]))
   }
 }
 
@@ -51,11 +37,6 @@ proof fn cut_is_after_an_id(format: Format, ids: [Id], at: Int) {
   if ids.size > 0 and at > 0 {
     first = format.spelling(ids[0])
     prove ids == [ids[0]] + ids[1..]
-    prove format.written(ids) == first + format.written(ids[1..])
-    number_reads_back(ids[0], 0)
-    prove at >= first.size
     cut_is_after_an_id(format, ids[1..], at - first.size)
-    count = format.ids_before(ids, at)
-    prove ids[..count] == [ids[0]] + ids[1..][..count - 1]
   }
 }

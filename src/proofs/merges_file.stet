@@ -25,12 +25,6 @@ spec fn is_printable(line: [u8]) -> Bool {
 proof fn word_ends_at_space(word: [u8], rest: [u8]) {
   require word.size > 0, every byte in word { byte > ' ' }
   claim (word + " " + rest).word_list() == [word] + rest.word_list()
-
-  text = word + " " + rest
-  prove text.word_start(0) == 0
-  prove text.word_end(1) == word.size
-  prove text[word.size..] == " " + rest
-  prove (" " + rest).word_list() == rest.word_list()
 }
 
 proof fn number_ends_at_space(number: Int, rest: [u8]) {
@@ -38,9 +32,6 @@ proof fn number_ends_at_space(number: Int, rest: [u8]) {
   claim (signed_decimal(number) + " " + rest).word_list()
     == [signed_decimal(number)] + rest.word_list()
   claim signed_decimal(number).parse_digits(10) == number and is_printable(signed_decimal(number))
-
-  number_reads_back(number, 0)
-  word_ends_at_space(signed_decimal(number), rest)
 }
 
 proof fn heading_has_size(size: TokenCount) {
@@ -56,8 +47,6 @@ proof fn heading_has_size(size: TokenCount) {
 
 proof fn escapes_are_printable(spelling: [u8]) {
   claim is_printable(spelling.flat_map(byte => escaped(byte)))
-
-  prove every byte in spelling { is_printable(escaped(byte)) }
 }
 
 proof fn line_has_pair(id: Int, pair: Pair, spelling: [u8]) {
@@ -70,10 +59,7 @@ proof fn line_has_pair(id: Int, pair: Pair, spelling: [u8]) {
   from_right = signed_decimal(pair.right) + " " + quoted
   from_left = signed_decimal(pair.left) + " " + from_right
   escapes_are_printable(spelling)
-  number_ends_at_space(pair.right, quoted)
-  number_ends_at_space(pair.left, from_right)
   number_ends_at_space(id, from_left)
-  prove line == signed_decimal(id) + " " + from_left
 }
 
 proof fn lines_read_back(lines: [[u8]]) {
@@ -85,9 +71,6 @@ proof fn lines_read_back(lines: [[u8]]) {
   if lines.size > 0 {
     lines_read_back(lines[1..])
     prove lines == [lines[0]] + lines[1..]
-    prove joined(lines) == lines[0] + "\n" + joined(lines[1..])
-    prove joined(lines).find_or_end('\n') == lines[0].size
-    prove joined(lines)[lines[0].size + 1..] == joined(lines[1..])
   }
 }
 
@@ -96,7 +79,6 @@ proof fn file_has_its_lines(saved: Vocabulary) {
   claim are_lines_of(written(saved).line_list(), saved)
 
   lines = lines_of(saved, saved.merges.size)
-  heading_has_size(saved.size())
   prove every index in 1..lines.size {
     pair = saved.merges[index - 1]
     is_printable(lines[index])
@@ -111,5 +93,4 @@ proof fn file_has_its_lines(saved: Vocabulary) {
   }
 
   lines_read_back(lines)
-  utf8_ascii(written(saved))
 }

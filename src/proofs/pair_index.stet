@@ -101,10 +101,6 @@ proof fn joining_recounts(tokens: [Id], index: Int, id: Id, pair: Pair) {
   if index > 0 {
     joining_recounts(tokens[1..], index - 1, id, pair)
     prove after[1..] == joined(tokens[1..], index - 1, id)
-  } else {
-    prove after[1..] == tokens[1..][1..]
-    prove occurrences(tokens[1..], pair)
-      == Int(pair_of(tokens, 1) == pair) + occurrences(tokens[1..][1..], pair)
   }
 }
 
@@ -115,7 +111,6 @@ proof fn joining_is_undone(tokens: [Id], index: Int, pair: Pair, id: Id) {
   claim if skipped_none(tokens, pair, id) { skipped_none(joined(tokens, index, id), pair, id) }
 
   prove joined(tokens, index, id) == tokens[..index] + [id] + tokens[index + 2..]
-  prove tokens == tokens[..index] + [pair.left, pair.right] + tokens[index + 2..]
 }
 
 proof fn nothing_to_undo(tokens: [Id], pair: Pair, id: Id) {
@@ -137,9 +132,6 @@ proof fn neighbors(chain: Chain, at: Int) {
 proof fn word_is_in_total(words: [Word], n: Int, pair: Pair) {
   require 0 <= n < words.size
   claim total(words, pair) >= words[n].count * occurrences(words[n].chain.tokens, pair)
-
-  sum_without(words, n, word => word.count * occurrences(word.chain.tokens, pair))
-  prove every word in words.without(n) { word.count * occurrences(word.chain.tokens, pair) >= 0 }
 }
 
 proof fn other_word_adds(words: [Word], n: Int, other: Place, pair: Pair) {
@@ -148,8 +140,6 @@ proof fn other_word_adds(words: [Word], n: Int, other: Place, pair: Pair) {
 
   word = words[other.word]
   others_remain(word.chain.tokens, -2, pair, word.chain.index_of(other.at))
-  prove occurrences(word.chain.tokens, pair) > 0
-  sum_without(words, n, each => each.count * occurrences(each.chain.tokens, pair))
   word_is_in_total(words.without(n), if other.word < n { other.word } else { other.word - 1 }, pair)
 }
 
@@ -165,23 +155,9 @@ proof fn word_is_merged(words: [Word], n: Int, pair: Pair, id: Id) {
 
   chain = words[n].chain
   prove every index in 0..tokens.size { pair_of(tokens, index) != pair } by {
-    prove chain.index_of(chain.starts[index]) == index
     prove pair_in(words, Place { word: n, at: chain.starts[index] }) != pair
   }
 
   prove pair_of(tokens, training_rule.first_index(tokens, pair)) != pair
-  prove every index in 1..tokens.size { pair_of(tokens, index - 1) != pair }
-  prove missed_none(tokens, pair, id)
   training_rule.merging_redoes(tokens, pair, id)
-}
-
-proof fn totals_agree(words: [Word], counts: [Counted], merges: [Pair], pair: Pair) {
-  require are_trained(words, counts, merges)
-  claim total(words, pair)
-    == counts.sum(counted => counted.1 * occurrences(trained(merges, counted.0), pair))
-  decreases words.size
-
-  if words.size > 0 {
-    totals_agree(words[..words.size - 1], counts[..words.size - 1], merges, pair)
-  }
 }

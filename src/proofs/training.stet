@@ -37,16 +37,6 @@ spec fn is_best(tally: Tally, spellings: [List<u8>], best: Pair) -> Bool {
   }
 }
 
-proof fn first_is_best(queued: [Candidate], spellings: [List<u8>], tally: Tally, first: Candidate) {
-  require every pair: Pair { is_queued(queued, tally, pair) }
-  require every other in queued {
-    not outranks(spellings, other.pair, other.count, first.pair, first.count)
-  }
-
-  require first.count == tally.count(first.pair), first.count > 0
-  claim is_best(tally, spellings, first.pair)
-}
-
 proof fn order_is_kept(queued: [Candidate], earlier: [List<u8>], spellings: [List<u8>]) {
   require is_ordered(queued, earlier), earlier.is_prefix_of(spellings)
   claim is_ordered(queued, spellings)
@@ -59,7 +49,6 @@ proof fn counted_pairs_are_spelled(index: PairIndex, vocabulary: Vocabulary) {
   prove every pair: Pair {
     index.tally.count(pair) == 0 or is_spelled(pair, vocabulary.spellings)
   } by {
-    pair_index.counts_are_right(index, pair)
     if index.tally.count(pair) > 0 {
       training_rule.frequent_pair_is_known(index.corpus, index.merges, pair)
     }

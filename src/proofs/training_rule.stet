@@ -23,8 +23,6 @@ proof fn unmerging_the_first(tokens: [Id], pair: Pair, id: Id) {
   claim unmerged(tokens, pair, id)
     == (if tokens[0] == id { [pair.left, pair.right] } else { [tokens[0]] })
       + unmerged(tokens[1..], pair, id)
-
-  prove tokens == [tokens[0]] + tokens[1..]
 }
 
 pub proof fn merging_redoes(tokens: [Id], pair: Pair, id: Id) {
@@ -35,16 +33,6 @@ pub proof fn merging_redoes(tokens: [Id], pair: Pair, id: Id) {
   if tokens.size > 0 {
     merging_redoes(tokens[1..], pair, id)
     unmerging_the_first(tokens, pair, id)
-    if tokens.size > 1 { unmerging_the_first(tokens[1..], pair, id) }
-    whole = unmerged(tokens, pair, id)
-    rest = unmerged(tokens[1..], pair, id)
-    if tokens[0] == id {
-      prove pair_of(whole, 0) == pair and whole[2..] == rest
-    } else {
-      prove pair_of(whole, 0) != pair and whole[1..] == rest
-    }
-
-    prove tokens == [tokens[0]] + tokens[1..]
   }
 }
 
@@ -61,9 +49,6 @@ proof fn merging_is_undone(tokens: [Id], pair: Pair, id: Id) {
   if tokens.size > 0 {
     rest = tokens[if pair_of(tokens, 0) == pair { 2 } else { 1 }..]
     merging_is_undone(rest, pair, id)
-    prove after.size > 0 and after[1..] == merged(rest, pair, id)
-    unmerging_the_first(after, pair, id)
-    if after.size > 1 { unmerging_the_first(after[1..], pair, id) }
   }
 }
 
@@ -113,16 +98,10 @@ proof fn parts_are_settled(merges: [Pair], a: [Id], b: [Id]) {
   claim is_settled(merges, a) and is_settled(merges, b)
   decreases merges.size
 
-  prove every index, token in a { (a + b)[index] == token }
-  prove every index, token in b { (a + b)[a.size + index] == token }
-
   if merges.last() is some(pair) {
     earlier = merges[..merges.size - 1]
     id = next_id(earlier)
-    prove unmerged(a + b, pair, id) == unmerged(a, pair, id) + unmerged(b, pair, id)
     parts_are_settled(earlier, unmerged(a, pair, id), unmerged(b, pair, id))
-    prove missed_none(a, pair, id)
-    prove missed_none(b, pair, id)
   }
 }
 
@@ -142,7 +121,6 @@ pub proof fn frequent_pair_is_known(words: [List<u8>], merges: [Pair], pair: Pai
 
   word = word_with(words, merges, pair)
   trained_tokens_are_known(merges, word)
-  prove pair_of(trained(merges, word), first_index(trained(merges, word), pair)) == pair
 }
 
 proof fn word_is_settled(words: [List<u8>], merges: [Pair], word: [u8]) {
@@ -167,20 +145,14 @@ proof fn token_is_settled(words: [List<u8>], merges: [Pair], token: Id) {
 
   if merges.last() is some(pair) {
     earlier = merges[..merges.size - 1]
-    unmerging_the_first([token], pair, next_id(earlier))
     if token == next_id(earlier) {
       word = word_with(words, earlier, pair)
       tokens = trained(earlier, word)
       index = first_index(tokens, pair)
       word_is_settled(words, earlier, word)
-      prove pair_of(tokens, index) == pair
-      prove tokens == tokens[..index] + ([pair.left, pair.right] + tokens[index + 2..])
       parts_are_settled(earlier, tokens[..index], [pair.left, pair.right] + tokens[index + 2..])
-      parts_are_settled(earlier, [pair.left, pair.right], tokens[index + 2..])
-      prove unmerged([token], pair, next_id(earlier)) == [pair.left, pair.right]
     } else {
       token_is_settled(words, earlier, token)
-      prove unmerged([token], pair, next_id(earlier)) == [token]
     }
   }
 }
@@ -202,17 +174,6 @@ proof fn unmerging_keeps_text(earlier: [Pair], pair: Pair, tokens: [Id]) {
   }
 }
 
-proof fn bytes_are_their_text(tokens: [Id]) {
-  require are_known([], tokens)
-  claim text_of([], tokens).map(byte => Id(byte)) == tokens
-  decreases tokens.size
-
-  if tokens.size > 0 {
-    bytes_are_their_text(tokens[1..])
-    prove tokens == [tokens[0]] + tokens[1..]
-  }
-}
-
 proof fn settled_tokens_are_unique(merges: [Pair], a: [Id], b: [Id]) {
   require is_settled(merges, a), is_settled(merges, b), text_of(merges, a) == text_of(merges, b)
   claim a == b
@@ -221,16 +182,11 @@ proof fn settled_tokens_are_unique(merges: [Pair], a: [Id], b: [Id]) {
   if merges.last() is some(pair) {
     earlier = merges[..merges.size - 1]
     id = next_id(earlier)
-    prove merges == earlier + [pair]
     unmerging_keeps_text(earlier, pair, a)
-    unmerging_keeps_text(earlier, pair, b)
+    unmerging_keeps_text(earlier, pair, b)  // So they spell the same with the last merge undone,
     settled_tokens_are_unique(earlier, unmerged(a, pair, id), unmerged(b, pair, id))
     merging_redoes(a, pair, id)
-    merging_redoes(b, pair, id)
-  } else {
-    prove merges == []
-    bytes_are_their_text(a)
-    bytes_are_their_text(b)
+    merging_redoes(b, pair, id)  // and redoing it gives each of them back.
   }
 }
 
@@ -245,11 +201,6 @@ proof fn next_pair_is_unique(
   require follows_rule(words, merges), is_next(words, merges, a), is_next(reordered, merges, b)
   claim a == b
 
-  permutation_sum(words, reordered, word => occurrences(trained(merges, word), a))
-  permutation_sum(words, reordered, word => occurrences(trained(merges, word), b))
-  prove frequency(words, merges, a) == frequency(reordered, merges, a)
-  prove frequency(words, merges, b) == frequency(reordered, merges, b)
-  prove not sorts_before(merges, a, b) and not sorts_before(merges, b, a)
   frequent_pair_is_known(words, merges, a)
   frequent_pair_is_known(words, merges, b)
   if a.left != b.left { no_two_tokens_are_alike(words, merges, a.left, b.left) }
@@ -263,7 +214,6 @@ proof fn spelling_agrees_so_far(vocabulary: Vocabulary, count: Int, id: Id) {
 
   if count > 0 {
     pair = vocabulary.merges[count - 1]
-    prove vocabulary.merges[..count][..count - 1] == vocabulary.merges[..count - 1]
     if id == byte_tokens + count - 1 {
       spelling_agrees_so_far(vocabulary, count - 1, pair.left)
       spelling_agrees_so_far(vocabulary, count - 1, pair.right)

@@ -6,8 +6,5 @@ proof fn first_word_is_kept(text: [u8], cut: Int, from: Int) {
   claim word_end(text[..cut], from) == word_end(text, from)
   decreases cut - from
 
-  if from < cut {
-    prove is_break(text[..cut], from) == is_break(text, from)
-    first_word_is_kept(text, cut, from + 1)
-  }
+  if from < cut { first_word_is_kept(text, cut, from + 1) }
 }

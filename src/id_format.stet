@@ -82,6 +82,9 @@ pub fn Format.whole_size(self, bytes: [u8]) -> Size {
   claim result <= bytes.size
   claim every rest: List<u8> { @can_cut(bytes + rest, result) }
 
+  // No more is held back than has to be.
+  claim every at in result + 1..bytes.size { not @can_cut(bytes, at) }
+
   match self {
     :text => if bytes.find_last_where(byte => byte.is_space()) is some(at) { at + 1 } else { 0 }
     :u16 => bytes.size - bytes.size % 2

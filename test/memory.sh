@@ -27,9 +27,10 @@ words() {
   }'
 }
 
-# Prints the peak of encoding a file, in KB. Any further arguments are options for encode.
+# Prints the peak of a command, in KB.
 peak() {
-  /usr/bin/time -f %M -o peak "$PROGRAM" encode -m merges -f u16 "$@" > /dev/null 2> report
+  /usr/bin/time -f %M -o peak "$PROGRAM" "$@" -m merges -f u16 > /dev/null 2> report ||
+    { cat report >&2; exit 1; }
   cat peak
 }
 
@@ -41,17 +42,17 @@ words 1030 1030 1030 > long
 words 6 9 17 33 65 130 260 1030 4100 6 > changing
 
 for file in short long changing; do
-  uncached=$(peak "$file" --cache-memory 0)
-
   # Reading in blocks keeps a run smaller than its input.
-  if [ "$uncached" -gt 6000 ]; then
-    echo "$file: a run with no cache took $uncached KB"
-    exit 1
-  fi
+  uncached=$(peak encode "$file" --cache-memory 0 -o ids)
+  decoding=$(peak decode ids)
+  echo "$file: encoding with no cache took $uncached KB, and decoding took $decoding KB"
+  test "$uncached" -le 6000
+  test "$decoding" -le 6000
 
   # In the largest, the Lru's tables have just doubled, which is when they waste the most.
   for budget in 8192 20000 49200; do
-    taken=$(($(peak "$file" --cache-memory "${budget}K" --cache-entries 9999999) - uncached))
+    cached=$(peak encode "$file" --cache-memory "${budget}K" --cache-entries 9999999 -o ids)
+    taken=$((cached - uncached))
     echo "$file: the cache took $taken KB of $budget"
     test "$taken" -le "$budget"
   done

@@ -29,17 +29,25 @@ Ids 0 to 255 are the bytes, and count toward `--vocab-size`. The merges are list
 It exits with 1 if a file is damaged or can't be read or written, and with 2 for a wrong command line.
 
 ## Time and memory
-On 207 MB of source code, learning 50,000 tokens took 6 s and 350 MB, encoding took 6 s and 56 MB, and decoding took under 3 s. Training holds each different word once, at 50 bytes or more for each of its bytes. Encoding holds the vocabulary, the cache and about 40 bytes for each byte of the longest word. Words are never cut, so break up data such as DNA into lines: when training has nothing left but one huge word, it learns ever longer pieces of it, and a 100 KB word made 300 MB of merges.
+On 100 MB of source code, learning 50,000 tokens took about 2.5 s and 200 MB, encoding took about 2.5 s and 35 MB, and decoding took 0.4 s. Training holds each different word once, at 50 bytes or more for each of its bytes. Encoding holds the vocabulary, the cache and about 40 bytes for each byte of the longest word. Words are never cut, so break up data such as DNA into lines: when training has nothing left but one huge word, it learns ever longer pieces of it, and a 100 KB word made 300 MB of merges.
 
 ## What's proved, and what's tested
-**Proved,** for any vocabulary and any block of bytes, whenever the call returns:
-- Decoding the ids gives back the exact bytes.
-- In each word, the merge with the lowest rank is applied first, and the leftmost pair among equals, until no merge applies.
-- A cached word gets exactly the ids that fresh tokenizing gives, and the cache never has more entries than allowed.
-- No vocabulary, whether learned or loaded, merges a pair twice, and each merged token's id is greater than the ids of both its parts. That the trainer never proposes such a merge is checked at run time, on every merge.
+**Proved,** for any input, whenever the call returns. That no call panics or runs forever isn't proved.
+- **The round trip.** For any file, any vocabulary and any format that has room for its ids, decoding accepts what encoding wrote and gives back the exact bytes, unless a read or a write fails. Saved merges are accepted too, and read back as the same vocabulary.
+- **Words.** Words end where NOTES.md says, and never inside a UTF-8 character. A file has the same words in blocks as it has whole, in training and in encoding.
+- **Tokenizing.** In each word, the merge with the lowest rank is applied first, and the leftmost pair among equals, until no merge applies.
+- **The cache.** A cached word gets exactly the ids that fresh tokenizing gives, and the cache never has more entries than allowed.
+- **Training.** Each merge is of the most frequent pair in all the words read, and a tie goes to the pair whose bytes sort first. Training stops early only when no pair is left. It never spells two tokens alike, so the same words give the same merges in any order. src/training_rule.stet has the rule.
+- **Vocabularies.** None, whether learned or loaded, merges a pair twice, and each merged token's id is greater than the ids of both its parts.
+
+**Where the proofs stop.** They cover one pass over one input (src/passes.stet), which is taken not to change while it's read, and they end with the bytes that are handed over to be written. That each command passes on the right files and options, that `train` reads every file named, and that those bytes reach the output are only tested. So is the table of which bytes are letters, digits, marks and whitespace, which the rule for words shares with the code.
+
+**Checked by the compiler:** files are only written through the save that `-o` uses.
+
+**Checked at run time:** the vocabulary fits the format, before each encoding.
 
 **Only tested:**
-- Training picks the most frequent pair, with ties going to the bytes that sort first, whatever the order of the files. It's compared with a plain version.
-- Where words end, reading a file in blocks, and writing and reading the files of merges and ids.
-- The cache's memory budget, by measuring real runs, and the figures in the report.
+- The cache's memory budget. test/memory.sh measures the built program's peak on short words, long words and words whose length keeps changing, and also checks that encoding and decoding don't hold the whole input. It needs GNU time, and is skipped without it. Measured with budgets from 2M to 64M, the cache took at most three quarters of its budget.
+- Which words the cache keeps, against a plain list, and the figures in the report.
+- Damaged files of merges or ids are refused. Merges with CR LF line endings, and ids with any whitespace between them, are accepted.
 - `-o` leaves the old file or the whole new one after any failure or crash, and never replaces an input.

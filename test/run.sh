@@ -37,5 +37,10 @@ expect_exit 2 "$PROGRAM" train link --vocab-size 259 -o corpus
 expect_exit 2 "$PROGRAM" train --vocab-size 259 -o corpus < link
 expect_text corpus 'low low lower'
 
+# Nor is it when a script has already read its first line.
+printf 'title\nlow low lower' > titled
+{ read -r title; expect_exit 2 "$PROGRAM" train --vocab-size 259 -o titled; } < titled
+expect_text titled 'low low lower'
+
 expect_exit 0 "$PROGRAM" --help
 expect_text out usage

@@ -1,6 +1,5 @@
 // The bpe command: its options, its files and its messages.
 import cli
-import file_details
 import io
 import settings
 import ./blocks { is_unread }
@@ -80,25 +79,33 @@ MemorySize is FromText {
 // A command line that parses, but asks for something that can't be done.
 type Misuse { reason: LogLine }
 
-const output_is_input = Misuse { reason: "--out is one of the inputs" }
+// Describes a file, or what standard input comes from if there's none.
+fn stat_input(input: Path?) -> io.Stat? {
+  if input is some(path) { return io.stat(path) }
+  if Stdin.stat_file() is :ok(redirected) { return redirected }
+
+  // That leaves out a file that's partly read, or is open for writing too.
+  io.stat("/dev/stdin")
+}
+
+// Whether saving to `out` would replace an input. A terminal or a socket can be both.
+fn would_replace(out: Path, input: Path?) -> Bool {
+  io.stat(out) is some(output)
+    and output.kind is not (:char_device | :socket)
+    and stat_input(input) is some(source)
+    and source.is_same_file(output)
+}
 
 // Opens a file, or standard input if there's none, unless it's the file that `out` will replace.
-fn open_input(input: cli.File?, out: Path?) -> io.Reader {
+fn open_input(file: cli.File?, out: Path?) -> io.Reader {
   claim if succeeds { is_unread(result) }
 
-  if input is some(named) {
-    if out is some(path) and io.is_same_file(named.path(), path) { fail output_is_input }
-    return io.reader(named.path())
+  input = file?.path()
+  if out is some(path) and would_replace(path, input) {
+    fail Misuse { reason: "--out is one of the inputs" }
   }
 
-  redirected = io.open_stdin() else return io.stdin()
-  if out is some(path)
-      and file_details.metadata(path, follow: true) is some(output)
-      and output.is_same_file(file_details.metadata_of(redirected)) {
-    fail output_is_input
-  }
-
-  (take redirected).into_reader()
+  io.reader_or_stdin(input)
 }
 
 fn read_corpus(files: [cli.File], out: Path?) -> Corpus {

@@ -84,6 +84,9 @@ pub fn Format.whole_size(self, bytes: [u8]) -> Size {
 
   // No more is held back than has to be.
   claim every at in result + 1..bytes.size { not @can_cut(bytes, at) }
+  claim if self is :text {
+    every byte in bytes[result..] { byte.is_digit() }
+  }
 
   match self {
     :text => if bytes.find_last_where(byte => byte.is_space()) is some(at) { at + 1 } else { 0 }

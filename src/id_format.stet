@@ -52,7 +52,7 @@ pub fn Format.write(self, ids: [Id]) -> List<u8> {
 // Whether a file can be cut here without cutting an id in two.
 pub spec fn Format.can_cut(self, bytes: [u8], at: Int) -> Bool {
   0 <= at <= bytes.size and match self {
-    :text => at == 0 or at == bytes.size or bytes[at - 1].is_space()
+    :text => at == 0 or at == bytes.size or not bytes[at - 1].is_digit()
     :u16 => at % 2 == 0 or at == bytes.size
     :u32 => at % 4 == 0 or at == bytes.size
   }
@@ -89,7 +89,7 @@ pub fn Format.whole_size(self, bytes: [u8]) -> Size {
   }
 
   match self {
-    :text => if bytes.find_last_where(byte => byte.is_space()) is some(at) { at + 1 } else { 0 }
+    :text => if bytes.find_last_where(byte => not byte.is_digit()) is some(at) { at + 1 } else { 0 }
     :u16 => bytes.size - bytes.size % 2
     :u32 => bytes.size - bytes.size % 4
   }

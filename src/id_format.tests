@@ -19,3 +19,17 @@ test "ids read back, wherever a block ends" (format: Format, numbers: List<Id>, 
   cut = format.whole_size(bytes[..Int(position) % (bytes.size + 1)])
   expect format.read(bytes[..cut]) + format.read(bytes[cut..]) == ids
 }
+
+fn ids_or_none(text: [u8]) -> List<Id>? {
+  Format.text.read(text) catch _ { none }
+}
+
+test "where a block ends never decides whether text is accepted" (picks: List<u8>, position: u16) {
+  text = picks.map(pick => "019 \n,-+_x"[Int(pick) % 10])
+  cut = Format.text.whole_size(text[..Int(position) % (text.size + 1)])
+  if ids_or_none(text[..cut]) is some(before) and ids_or_none(text[cut..]) is some(after) {
+    expect ids_or_none(text) == before + after
+  } else {
+    expect ids_or_none(text) is none
+  }
+}

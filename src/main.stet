@@ -136,7 +136,11 @@ fn train(options: Train) {
 fn read_vocabulary(merges: cli.File, format: Format, out: Path?) -> Vocabulary {
   claim if succeeds { result.size() - 1 <= format.max_id }
 
-  vocabulary = merges_file.parse(open_input(merges, out).read_all())
+  var input = open_input(merges, out)
+  _ = input.fill(merges_file.start_size)
+  merges_file.check_start(input.buffered())
+
+  vocabulary = merges_file.parse((take input).read_all())
   if vocabulary.size() - 1 > format.max_id {
     fail Misuse { reason: "{vocabulary.size()} tokens are too many for --format {format.name}" }
   }

@@ -116,6 +116,14 @@ test "a damaged merges file is refused" with scenarios {
   })
 }
 
+test "merges that an editor has saved with a byte-order mark and CR LF are accepted"
+    with scenarios {
+  with_tool(() => {
+    write_file("merges", "\u{feff}" + merges.replace("\n", "\r\n"))
+    expect run_command("decode ids -m merges") == CommandResult { stdout: "low low" }
+  })
+}
+
 test "a missing input leaves the old output alone" with scenarios {
   with_tool(() => {
     expect run_command("train corpus none --vocab-size 259 -o old")

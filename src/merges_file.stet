@@ -101,6 +101,29 @@ pub fn write(vocabulary: Vocabulary) -> Text {
   text
 }
 
+const bad_heading = InvalidLine { number: 1, reason: "expected \"bpe vocabulary of N tokens\"" }
+
+// This many bytes are enough for `check_start`.
+pub const start_size = 32
+
+// Refuses a file that plainly isn't a vocabulary, since it may be too large to read whole.
+pub fn check_start(start: [u8]) {
+  // What was saved gets past this.
+  claim every saved: Vocabulary {
+    if start.is_prefix_of(written(saved)) and start.size >= min(start_size, written(saved).size) {
+      succeeds
+    }
+  }
+
+  prove every saved: Vocabulary { written(saved).starts_with("bpe vocabulary of ") } by {
+    file_starts_with_heading(saved)
+  }
+
+  if not (start.strip_prefix("\u{feff}") else start).starts_with("bpe vocabulary of ") {
+    fail bad_heading
+  }
+}
+
 fn parse_heading(line: Str) -> TokenCount? {
   claim every size: TokenCount {
     if line == heading_of(size) { result == size }
@@ -140,8 +163,7 @@ pub fn parse(bytes: [u8]) -> Vocabulary {
     file_has_its_lines(saved)
   }
 
-  size = parse_heading(lines.first() else "")
-    else fail InvalidLine { number: 1, reason: "expected \"bpe vocabulary of N tokens\"" }
+  size = parse_heading(lines.first() else "") else fail bad_heading
 
   var vocabulary = Vocabulary.new()
   for index in 1..lines.size {

@@ -94,3 +94,11 @@ proof fn file_has_its_lines(saved: Vocabulary) {
 
   lines_read_back(lines)
 }
+
+proof fn file_starts_with_heading(saved: Vocabulary) {
+  claim written(saved).starts_with("bpe vocabulary of ")
+
+  lines = lines_of(saved, saved.merges.size)
+  prove lines == [lines[0]] + lines[1..]
+  prove written(saved) == heading_of(saved.size()) + "\n" + joined(lines[1..])
+}

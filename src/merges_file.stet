@@ -129,6 +129,8 @@ fn parse_heading(line: Str) -> TokenCount? {
     if line == heading_of(size) { result == size }
   }
 
+  claim if result is some(size) { line == heading_of(size) }
+
   prove every size: TokenCount { has_number(heading_of(size), 3, size) } by {
     heading_has_size(size)
   }
@@ -155,6 +157,11 @@ pub fn parse(bytes: [u8]) -> Vocabulary {
     }
   }
 
+  // Nothing else is accepted: every line is the one that would be saved, and none is missing.
+  claim if succeeds {
+    bytes.utf8_lossy().lines().map(line => line.bytes) == lines_of(result, result.merges.size)
+  }
+
   text = bytes.utf8_lossy()
   lines = text.lines()
   prove every saved: Vocabulary {
@@ -167,7 +174,11 @@ pub fn parse(bytes: [u8]) -> Vocabulary {
 
   var vocabulary = Vocabulary.new()
   for index in 1..lines.size {
-    invariant vocabulary.merges.size == index - 1
+    invariant vocabulary.merges.size == index - 1 and vocabulary.size() <= size
+    invariant every rank, pair in vocabulary.merges {
+      lines[rank + 1] == line_of(byte_tokens + rank, pair, vocabulary.spellings[byte_tokens + rank])
+    }
+
     invariant every saved: Vocabulary {
       if bytes == written(saved) {
         vocabulary.merges == saved.merges[..index - 1]

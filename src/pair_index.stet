@@ -240,11 +240,14 @@ fn merge_first(edit words: List<Word>, edit tally: Tally, left: [Place], pair: P
   }
 
   words[place.word].join(place, pair, id, edit tally)
+
+  // The other words haven't changed.
   prove every each: Pair {
     total(words, each) - was.count * occurrences(words[place.word].chain.tokens, each)
       == total(old words, each) - was.count * occurrences(was.chain.tokens, each)
   }
 
+  // Nor have the pairs at their places.
   prove every other: Place {
     other.word == place.word or pair_in(words, other) == pair_in(old words, other)
   }

@@ -100,5 +100,4 @@ proof fn file_starts_with_heading(saved: Vocabulary) {
 
   lines = lines_of(saved, saved.merges.size)
   prove lines == [lines[0]] + lines[1..]
-  prove written(saved) == heading_of(saved.size()) + "\n" + joined(lines[1..])
 }

@@ -140,6 +140,8 @@ proof fn other_word_adds(words: [Word], n: Int, other: Place, pair: Pair) {
 
   word = words[other.word]
   others_remain(word.chain.tokens, -2, pair, word.chain.index_of(other.at))
+
+  // The other word is still counted once word `n` is left out.
   word_is_in_total(words.without(n), if other.word < n { other.word } else { other.word - 1 }, pair)
 }
 

@@ -32,7 +32,7 @@ pub proof fn merging_redoes(tokens: [Id], pair: Pair, id: Id) {
 
   if tokens.size > 0 {
     merging_redoes(tokens[1..], pair, id)
-    unmerging_the_first(tokens, pair, id)
+    unmerging_the_first(tokens, pair, id)  // That leaves just the first token.
   }
 }
 

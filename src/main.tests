@@ -48,6 +48,35 @@ test "train counts every file, joins no word across two, and says if it stops ea
   })
 }
 
+// The merges that make a token of 2 a's, then one of 4, and so on.
+fn doubling_merges(count: Int) -> Text {
+  var text = "bpe vocabulary of {256 + count} tokens\n", half = 97, spelling = "a"
+  for id in 256..256 + count {
+    spelling = spelling.repeat(2)
+    text.add("{id} {half} {half} \"{spelling}\"\n")
+    half = id
+  }
+
+  text
+}
+
+test "train learns no token of more than 256 bytes by default" with scenarios {
+  with_tool(() => {
+    run = run_command("train --vocab-size 300", input: "a".repeat(512))
+    expect run.exit_code == 0 and run.stdout == doubling_merges(8)
+  })
+}
+
+test "merges that were saved with a longer token still give the same ids" with scenarios {
+  with_tool(() => {
+    write_file("merges", doubling_merges(9))
+    run = run_command("encode -m merges", input: "a".repeat(513))
+    expect run.exit_code == 0 and run.stdout == "264\n97\n"
+    expect run_command("decode -m merges", input: "264\n97")
+      == CommandResult { stdout: "a".repeat(513) }
+  })
+}
+
 test "encode prints the ids, and reports the hit rate and the compression" with scenarios {
   with_tool(() => {
     expect run_command("encode -m merges", input: "low low low lower") == CommandResult {

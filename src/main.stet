@@ -7,7 +7,7 @@ import ./encoder { Encoder }
 import ./id_format { Format }
 import ./merges_file
 import ./passes
-import ./training
+import ./training { MaxTokenBytes }
 import ./vocabulary { TokenCount, UnknownId, Vocabulary, byte_tokens }
 import ./word_cache { Budget, MaxEntries }
 import ./word_counts { Corpus }
@@ -23,8 +23,9 @@ type Command =
 
 data Train {
   files: List<cli.File>,
-  vocab_size: TokenCount,  // how many tokens to end with, including the 256 bytes
-  out: cli.File?,          // where to save the merges, in place of standard output
+  vocab_size: TokenCount,                // how many tokens to end with, including the 256 bytes
+  max_token_bytes: MaxTokenBytes = 256,  // the most bytes that a learned token may have
+  out: cli.File?,                        // where to save the merges, in place of standard output
 }
 
 data Encode {
@@ -47,7 +48,10 @@ data Decode {
 Command is cli.Cli
 
 Train is cli.Cli {
-  files as "FILE", vocab_size as "--vocab-size N", out as "-o --out"
+  files as "FILE",
+  vocab_size as "--vocab-size N",
+  max_token_bytes as "--max-token-bytes N",
+  out as "-o --out"
 }
 
 Encode is cli.Cli {
@@ -121,7 +125,8 @@ fn train(options: Train) {
   // The work is done inside the save, so that a bad --out is found before it and not after.
   var size = 0
   io.save_or_print(out, add => {
-    vocabulary = training.learn(read_corpus(options.files, out), options.vocab_size)
+    corpus = read_corpus(options.files, out)
+    vocabulary = training.learn(corpus, options.vocab_size, options.max_token_bytes)
     size = vocabulary.size()
     add(merges_file.write(vocabulary))
   })

@@ -185,6 +185,14 @@ test "a wrong command line exits with 2 and changes nothing" with scenarios {
   })
 }
 
+test "--max-token-bytes has to be a whole number of 1 or more" with scenarios {
+  value = each("0", "-1", "1.5", "1K", "many", "''")
+  with_tool(() => {
+    run = run_command("train --vocab-size 300 --max-token-bytes {value}", input: "low")
+    expect run.exit_code == 2 and run.stdout == "" and run.stderr.contains("--max-token-bytes")
+  })
+}
+
 // Commands that write a file, or read one that another writes.
 table Run | arguments: Str {
   train   | "train corpus --vocab-size 259 -o old"

@@ -1,11 +1,14 @@
 // Learns merges from a corpus.
 import ./pair_index { PairIndex }
 import ./tally { Tally }
-import ./training_rule { bytes_of, follows_rule, frequency, is_next }
+import ./training_rule { bytes_of, can_merge, follows_rule, frequency, is_next }
 import ./vocabulary { Id, Pair, TokenCount, Vocabulary }
 import ./word_counts { Corpus }
 
 part proofs/training
+
+// The most bytes that a learned token may spell.
+pub type MaxTokenBytes = Int where it >= 1
 
 // A pair, with the count that it had when it was queued.
 type Candidate { pair: Pair, count: Int }
@@ -79,22 +82,27 @@ fn next_pair(edit queue: Heap<Candidate>, spellings: [List<u8>], tally: Tally) -
   }
 }
 
-// Learns merges until the vocabulary has `size` tokens, or the corpus has no pairs left.
-pub fn learn(take corpus: Corpus, size: TokenCount) -> Vocabulary {
+// Learns merges until the vocabulary has `size` tokens, or no pair that's left fits in `max_bytes`.
+pub fn learn(take corpus: Corpus, size: TokenCount, max_bytes: MaxTokenBytes) -> Vocabulary {
   spec words = (old corpus.words)
 
-  // Each merge is of the most frequent pair, and a tie goes to the pair whose bytes sort first.
-  claim follows_rule(words, result.merges)
+  // No token is longer than the limit.
+  claim every spelling in result.spellings { spelling.size <= max_bytes }
 
-  // It stops short of the size only when no pair is left.
+  // Each merge is of the most frequent pair that fits, and a tie goes to the pair whose bytes sort
+  // first.
+  claim follows_rule(words, max_bytes, result.merges)
+
+  // It stops short of the size only when no pair that fits is left.
   claim result.size() <= size
-  claim result.size() == size or every pair: Pair { frequency(words, result.merges, pair) == 0 }
+  claim result.size() == size
+    or every pair: Pair { not can_merge(words, max_bytes, result.merges, pair) }
 
   var vocabulary = Vocabulary.new(), index = PairIndex.new(corpus), queue = Heap<Candidate>()
   while vocabulary.size() < size {
     invariant vocabulary.size() <= size
     invariant index.corpus == words and index.merges == vocabulary.merges
-    invariant follows_rule(words, vocabulary.merges)
+    invariant follows_rule(words, max_bytes, vocabulary.merges)
     invariant is_ordered(queue.items(), vocabulary.spellings)
     invariant every pair: Pair {
       index.tally.fresh.has(pair) or is_queued(queue.items(), index.tally, pair)
@@ -112,7 +120,7 @@ pub fn learn(take corpus: Corpus, size: TokenCount) -> Vocabulary {
       return vocabulary
     }
 
-    proof best_is_next(index, vocabulary, pair)
+    proof best_is_next(index, vocabulary, max_bytes, pair)
     spec earlier = vocabulary
     spec counted = index.tally
 

@@ -3,10 +3,10 @@ import ./merging
 import ./samples { Letter, text_of }
 import ./words
 
-fn learn_from(texts: [[u8]], size: TokenCount) -> Vocabulary {
+fn learn_from(texts: [[u8]], size: TokenCount, max_bytes: MaxTokenBytes) -> Vocabulary {
   var corpus = Corpus.new()
   for text in texts { corpus.add(text) }
-  learn(corpus, size)
+  learn(corpus, size, max_bytes)
 }
 
 type Merge = (List<u8>, List<u8>)
@@ -15,8 +15,8 @@ fn spelled_merges(vocabulary: Vocabulary) -> List<Merge> {
   vocabulary.merges.map(pair => (vocabulary.spellings[pair.left], vocabulary.spellings[pair.right]))
 }
 
-fn learned(text: Str, merge_count: Int) -> Text {
-  spelled_merges(learn_from([text], 256 + merge_count))
+fn learned(text: Str, merge_count: Int, max_bytes: MaxTokenBytes = 256) -> Text {
+  spelled_merges(learn_from([text], 256 + merge_count, max_bytes))
     .map(((left, right)) => "{left.utf8_lossy()}+{right.utf8_lossy()}")
     .join(",")
 }
@@ -48,8 +48,15 @@ test "training stops at the size, or when no pair is left" {
   expect learned("a,b.c", 9) == ""
 }
 
+test "a pair that would make too long a token is passed over, however frequent it is" {
+  expect learned("abc\nabc\nxy", 9, max_bytes: 3) == "a+b,ab+c,x+y"
+  expect learned("abc\nabc\nxy", 9, max_bytes: 2) == "a+b,x+y"
+  expect learned("abc\nabc\nxy", 9, max_bytes: 1) == ""
+  expect learned("éé", 9, max_bytes: 3) == "\u{fffd}+\u{fffd}"  // It counts bytes.
+}
+
 // Counts every pair in every word again for each merge. It knows tokens only by their bytes.
-fn plain_merges(texts: [List<u8>], limit: Int) -> List<Merge> {
+fn plain_merges(texts: [List<u8>], limit: Int, max_bytes: Int) -> List<Merge> {
   var rows =
     texts.flat_map(text => words.split(text).map(word => word.map(byte => copy [byte][..])))
   var merges = List<Merge>()
@@ -59,6 +66,7 @@ fn plain_merges(texts: [List<u8>], limit: Int) -> List<Merge> {
       for at in 1..row.size { pairs.push((row[at - 1], row[at])) }
     }
 
+    pairs.retain(((left, right)) => (left + right).size <= max_bytes)
     best = pairs.min_by(pair => (-pairs.count(other => other == pair), pair)) else break
     for edit row in rows {
       var at = 1
@@ -74,23 +82,29 @@ fn plain_merges(texts: [List<u8>], limit: Int) -> List<Merge> {
   merges
 }
 
+// Limits that short words run into, and one that none does.
+const byte_limits: [MaxTokenBytes] = [1, 2, 3, 5, Int.max_value()]
+
 test "matches a plain version, in either order of the texts" (
   samples: List<List<Letter>>,
   limit: u8,
 ) {
   texts = samples.map(letters => text_of(letters))
-  expected = plain_merges(texts, limit)
   size = 256 + Int(limit)
-  expect spelled_merges(learn_from(texts.map(text => text[..]), size)) == expected
-  expect spelled_merges(learn_from(texts.reversed().map(text => text[..]), size)) == expected
+  for max_bytes in byte_limits {
+    expected = plain_merges(texts, limit, max_bytes)
+    for ordered in [texts, texts.reversed()] {
+      expect spelled_merges(learn_from(ordered.map(text => text[..]), size, max_bytes)) == expected
+    }
+  }
 }
 
 // Letters on both sides of 0x80, the lowest and highest bytes, and each other kind of word.
 const alphabet: [u8] = ['a', 'b', 'B', 0x80, 0xff, 0, '.', '0', '9', ' ', '\n']
 
-fn check_against_plain(text: [u8]) {
-  vocabulary = learn_from([text], 256 + 60)
-  expect spelled_merges(vocabulary) == plain_merges([copy text], 60)
+fn check_against_plain(text: [u8], max_bytes: MaxTokenBytes) {
+  vocabulary = learn_from([text], 256 + 60, max_bytes)
+  expect spelled_merges(vocabulary) == plain_merges([copy text], 60, max_bytes)
 
   // No two tokens are spelled alike, and the encoder can make each one.
   expect Set.of(vocabulary.spellings).size == vocabulary.size()
@@ -99,7 +113,9 @@ fn check_against_plain(text: [u8]) {
   }
 }
 
-test "matches a plain version on any bytes" (bytes: List<u8>) { check_against_plain(bytes) }
+test "matches a plain version on any bytes" (bytes: List<u8>) {
+  for max_bytes in byte_limits { check_against_plain(bytes, max_bytes) }
+}
 
 test "matches a plain version on repeated words of every kind" (seed: u64) {
   var rng = random.new(seed), pieces = List<List<u8>>(), text = List<u8>()
@@ -111,5 +127,5 @@ test "matches a plain version on repeated words of every kind" (seed: u64) {
   }
 
   for _ in 0..40 { text.extend(pieces[rng.below(pieces.size)]) }
-  check_against_plain(text)
+  for max_bytes in byte_limits { check_against_plain(text, max_bytes) }
 }

@@ -64,22 +64,30 @@ pub spec fn sorts_before(merges: [Pair], a: Pair, b: Pair) -> Bool {
       and bytes_of(merges, a.right) < bytes_of(merges, b.right))
 }
 
-// Whether a pair occurs, none is more frequent, and none that's as frequent sorts before it.
-pub spec fn is_next(words: [List<u8>], merges: [Pair], pair: Pair) -> Bool {
-  frequency(words, merges, pair) > 0 and every other: Pair {
-    frequency(words, merges, other) < frequency(words, merges, pair)
+// Whether a pair occurs, and its two tokens together spell no more than `max_bytes`.
+pub spec fn can_merge(words: [List<u8>], max_bytes: Int, merges: [Pair], pair: Pair) -> Bool {
+  frequency(words, merges, pair) > 0
+    and bytes_of(merges, pair.left).size + bytes_of(merges, pair.right).size <= max_bytes
+}
+
+// Whether a pair can be merged, and of the others that can, none is more frequent, and none that's
+// as frequent sorts before it.
+pub spec fn is_next(words: [List<u8>], max_bytes: Int, merges: [Pair], pair: Pair) -> Bool {
+  can_merge(words, max_bytes, merges, pair) and every other: Pair {
+    not can_merge(words, max_bytes, merges, other)
+      or frequency(words, merges, other) < frequency(words, merges, pair)
       or (frequency(words, merges, other) == frequency(words, merges, pair)
         and not sorts_before(merges, other, pair))
   }
 }
 
 // The rule for training: each merge is the pair that's next after the merges before it.
-pub spec fn follows_rule(words: [List<u8>], merges: [Pair]) -> Bool {
+pub spec fn follows_rule(words: [List<u8>], max_bytes: Int, merges: [Pair]) -> Bool {
   decreases merges.size
 
   pair = merges.last() else return true
   earlier = merges[..merges.size - 1]
-  follows_rule(words, earlier) and is_next(words, earlier, pair)
+  follows_rule(words, max_bytes, earlier) and is_next(words, max_bytes, earlier, pair)
 }
 
 pub spec fn are_known(merges: [Pair], tokens: [Id]) -> Bool {
@@ -87,34 +95,41 @@ pub spec fn are_known(merges: [Pair], tokens: [Id]) -> Bool {
 }
 
 // Training never spells two tokens alike, so their bytes always break a tie.
-pub proof fn no_two_tokens_are_alike(words: [List<u8>], merges: [Pair], a: Id, b: Id) {
-  require follows_rule(words, merges), byte_tokens + merges.size <= max_tokens
+pub proof fn no_two_tokens_are_alike(
+  words: [List<u8>],
+  max_bytes: Int,
+  merges: [Pair],
+  a: Id,
+  b: Id,
+) {
+  require follows_rule(words, max_bytes, merges), byte_tokens + merges.size <= max_tokens
   require are_known(merges, [a, b]), a != b
   claim bytes_of(merges, a) != bytes_of(merges, b)
 
   // Each token is settled, and only one list of settled tokens spells any given bytes.
-  token_is_settled(words, merges, a)
-  token_is_settled(words, merges, b)  // As for `a`.
+  token_is_settled(words, max_bytes, merges, a)
+  token_is_settled(words, max_bytes, merges, b)  // As for `a`.
   if bytes_of(merges, a) == bytes_of(merges, b) { settled_tokens_are_unique(merges, [a], [b]) }
 }
 
-// The rule leaves no choice: the same words, in any order, give the same merges.
+// The rule leaves no choice: with one limit, the same words in any order give the same merges.
 pub proof fn training_is_deterministic(
   words: [List<u8>],
+  max_bytes: Int,
   merges: [Pair],
   reordered: [List<u8>],
   others: [Pair],
 ) {
   require is_permutation(words, reordered), merges.size == others.size
   require byte_tokens + merges.size <= max_tokens
-  require follows_rule(words, merges), follows_rule(reordered, others)
+  require follows_rule(words, max_bytes, merges), follows_rule(reordered, max_bytes, others)
   claim merges == others
   decreases merges.size
 
   if merges.size > 0 {
     last = merges.size - 1
-    training_is_deterministic(words, merges[..last], reordered, others[..last])
-    next_pair_is_unique(words, reordered, merges[..last], merges[last], others[last])
+    training_is_deterministic(words, max_bytes, merges[..last], reordered, others[..last])
+    next_pair_is_unique(words, reordered, max_bytes, merges[..last], merges[last], others[last])
   }
 }
 

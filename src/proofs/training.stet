@@ -55,9 +55,9 @@ proof fn counted_pairs_are_spelled(index: PairIndex, vocabulary: Vocabulary) {
   }
 }
 
-proof fn best_is_next(index: PairIndex, vocabulary: Vocabulary, best: Pair) {
+proof fn best_is_next(index: PairIndex, vocabulary: Vocabulary, max_bytes: Int, best: Pair) {
   require index.merges == vocabulary.merges, is_best(index.tally, vocabulary.spellings, best)
-  claim is_next(index.corpus, vocabulary.merges, best)
+  claim is_next(index.corpus, max_bytes, vocabulary.merges, best)
 
   counted_pairs_are_spelled(index, vocabulary)
   prove every pair: Pair {

@@ -123,22 +123,22 @@ pub proof fn frequent_pair_is_known(words: [List<u8>], merges: [Pair], pair: Pai
   trained_tokens_are_known(merges, word)
 }
 
-proof fn word_is_settled(words: [List<u8>], merges: [Pair], word: [u8]) {
-  require follows_rule(words, merges), byte_tokens + merges.size <= max_tokens
+proof fn word_is_settled(words: [List<u8>], max_bytes: Int, merges: [Pair], word: [u8]) {
+  require follows_rule(words, max_bytes, merges), byte_tokens + merges.size <= max_tokens
   claim is_settled(merges, trained(merges, word))
   decreases merges.size
 
   if merges.last() is some(pair) {
     earlier = merges[..merges.size - 1]
-    word_is_settled(words, earlier, word)
+    word_is_settled(words, max_bytes, earlier, word)
     trained_tokens_are_known(earlier, word)
     frequent_pair_is_known(words, earlier, pair)
     merging_is_undone(trained(earlier, word), pair, next_id(earlier))
   }
 }
 
-proof fn token_is_settled(words: [List<u8>], merges: [Pair], token: Id) {
-  require follows_rule(words, merges), byte_tokens + merges.size <= max_tokens
+proof fn token_is_settled(words: [List<u8>], max_bytes: Int, merges: [Pair], token: Id) {
+  require follows_rule(words, max_bytes, merges), byte_tokens + merges.size <= max_tokens
   require token < byte_tokens + merges.size
   claim is_settled(merges, [token])
   decreases merges.size
@@ -149,10 +149,10 @@ proof fn token_is_settled(words: [List<u8>], merges: [Pair], token: Id) {
       word = word_with(words, earlier, pair)
       tokens = trained(earlier, word)
       index = first_index(tokens, pair)
-      word_is_settled(words, earlier, word)
+      word_is_settled(words, max_bytes, earlier, word)
       parts_are_settled(earlier, tokens[..index], [pair.left, pair.right] + tokens[index + 2..])
     } else {
-      token_is_settled(words, earlier, token)
+      token_is_settled(words, max_bytes, earlier, token)
     }
   }
 }
@@ -193,18 +193,26 @@ proof fn settled_tokens_are_unique(merges: [Pair], a: [Id], b: [Id]) {
 proof fn next_pair_is_unique(
   words: [List<u8>],
   reordered: [List<u8>],
+  max_bytes: Int,
   merges: [Pair],
   a: Pair,
   b: Pair,
 ) {
   require is_permutation(words, reordered), byte_tokens + merges.size <= max_tokens
-  require follows_rule(words, merges), is_next(words, merges, a), is_next(reordered, merges, b)
+  require follows_rule(words, max_bytes, merges),
+    is_next(words, max_bytes, merges, a),
+    is_next(reordered, max_bytes, merges, b)
   claim a == b
 
   frequent_pair_is_known(words, merges, a)
   frequent_pair_is_known(words, merges, b)
-  if a.left != b.left { no_two_tokens_are_alike(words, merges, a.left, b.left) }
-  if a.right != b.right { no_two_tokens_are_alike(words, merges, a.right, b.right) }
+  if a.left != b.left {
+    no_two_tokens_are_alike(words, max_bytes, merges, a.left, b.left)
+  }
+
+  if a.right != b.right {
+    no_two_tokens_are_alike(words, max_bytes, merges, a.right, b.right)
+  }
 }
 
 proof fn spelling_agrees_so_far(vocabulary: Vocabulary, count: Int, id: Id) {

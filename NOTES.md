@@ -1,28 +1,29 @@
 # Notes
 
 ## Open questions about the spec
-- **Should a word or a token have a largest size?** Here neither has. Once every pair that's left occurs once, the tie rule grows one token along a word a piece at a time, so time, memory and the merges file grow with the square of the word's length. For 50,000 tokens, 1 MB of DNA on one line takes 9 GB of memory and makes 3 GB of merges, and 300 KB of Chinese in paragraphs makes 85 MB. Cutting words at, say, 1,024 bytes would bound that and encoding's memory too, but would change the ids of longer words.
 - **Should a file of ids record its format, its merges and its length?** Here it's just the ids, which a training script can map directly. So `decode` can give wrong bytes and exit with 0 if it gets the wrong `--format` or merges, or a file that's cut short. A header or a second file would catch all three.
 - **Must the last id in a text end with a newline?** Here it needn't, so that other programs' ids decode, and so a file that's cut inside "258" ends with the id 25. Requiring one would refuse both.
 - **What is a word?** The spec doesn't say. Here it's a run of letters, of digits, of other marks or of whitespace, and one space in front of any but the last goes with it. Every byte above 127 counts as a letter. A change to this changes the ids that saved merges give.
 - **Which pair's "bytes sort first"?** Here the left tokens' bytes are compared, and then the right tokens'. So ("a", "z") goes before ("ab", "c"), although "az" sorts after "abc".
 - **Do overlapping pairs count?** Here they do, so "aaa" counts ("a", "a") twice, although only the left one is merged.
-- **Is a pair that occurs just once worth a merge?** Here it is. Training stops short of the chosen size only when every word has become one token.
+- **Is a pair that occurs just once worth a merge?** Here it is.
 
 ## Rules that must always hold
 1. Decoding my ids gives back my exact bytes, whatever they were.
 2. In each word, the merge with the lowest rank is applied first, and the leftmost pair goes first among equals.
 3. A word from the cache gets exactly the ids that it would get without the cache.
 4. The cache stays within the entries and the memory that I allowed it.
-5. The same corpus always gives the same merges: the most frequent pair is next, and a tie goes to the pair whose bytes sort first.
+5. Training never learns a token longer than my limit. The same corpus and limit always give the same merges: the most frequent pair that fits is next, and a tie goes to the pair whose bytes sort first.
 6. No pair is merged twice, and a merged token's id is greater than the ids of both its parts.
 7. A run that fails never leaves me half an output file, and no run overwrites its own input.
+8. Merges that I've already saved give the same ids as before.
 
 Rule 7 is about `-o`, and an input that's named or redirected. It can't see the file behind a pipe. What goes to standard output is written as it's ready, even if the shell sends it to an input.
 
 ## Other rules that a user would notice
 - The end of each file ends a word, so no pair is counted across two files.
-- If the corpus runs out of pairs, `train` saves the smaller vocabulary, says so and exits with 0.
+- If the corpus runs out of pairs, or only pairs that are too long are left, `train` saves the smaller vocabulary, says which it was and exits with 0.
+- `--max-token-bytes` is a whole number of 1 or more, and like other numbers it has to fit in a signed 64-bit integer. The merges file doesn't record it, and `encode` and `decode` accept tokens of any length.
 - A merges file is refused if it's cut short or any line disagrees with itself. CR LF line endings, a byte-order mark and a missing last newline are accepted.
 - A file that plainly isn't merges, or isn't ids, is refused without being read to its end.
 - A terminal, /dev/null or a socket can be both an input and `-o`.

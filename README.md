@@ -22,6 +22,7 @@ Ids 0 to 255 are the bytes, and count toward `--vocab-size`. The merges are list
 
 | Option | For | Meaning |
 |-|-|-|
+| `--max-token-bytes N` | train | The most bytes that a learned token may have: 256 by default. A pair that would make a longer one is passed over |
 | `--format text\|u16\|u32` | encode, decode | An id on each line, which is the default, or little-endian integers, as `numpy.memmap(path, dtype="<u2")` reads for u16 |
 | `--cache-entries N` | encode | The most words to cache: 250,000 by default |
 | `--cache-memory SIZE` | encode | The cache's memory budget: 64M by default, and 0 turns the cache off |
@@ -29,16 +30,18 @@ Ids 0 to 255 are the bytes, and count toward `--vocab-size`. The merges are list
 It exits with 1 if it finds a file damaged or can't read or write one, and with 2 for a wrong command line. A file of ids has no header or checksum, so `decode` may not notice that one is cut short, or that it's given the wrong format or merges.
 
 ## Time and memory
-On 100 MB of source code, learning 50,000 tokens took about 2.5 s and 200 MB, encoding took about 2.5 s and 35 MB, and decoding took 0.4 s. Training holds each different word once, at 50 bytes or more for each of its bytes. Encoding holds the vocabulary, the cache and about 40 bytes for each byte of the longest word. Words are never cut, so break up data such as DNA into lines: when training has nothing left but huge words, it learns ever longer pieces of them. For 50,000 tokens, a 1 MB word took 9 GB and made 3 GB of merges, where the same in lines of 80 took 73 MB and made 2 MB.
+On 100 MB of source code, learning 50,000 tokens took about 2.5 s and 200 MB, encoding took about 2.5 s and 35 MB, and decoding took 0.4 s. Training holds each different word once, at 50 bytes or more for each of its bytes. Encoding holds the vocabulary, the cache and about 40 bytes for each byte of the longest word.
+
+Words are never cut, but `--max-token-bytes` keeps a long one from making huge tokens. On 1 MB of random A, C, G and T on one line, learning 32,000 tokens took 0.6 s and 75 MB, and wrote 2.6 MB of merges. Encoding 24 bytes with those took 13 MB. With the limit raised to the line's length, the same training takes 1.8 GB and writes 590 MB.
 
 ## What's proved, and what's tested
 **Proved,** for any input, whenever the call returns. That no call panics or runs forever isn't proved.
 - **The round trip.** For any file, any vocabulary and any format that has room for its ids, decoding accepts what encoding wrote and gives back the exact bytes, unless a read or a write fails.
-- **Saved merges.** They're accepted, and read back as the same vocabulary. A file is accepted only if it has exactly the lines that its vocabulary would be saved as.
+- **Saved merges.** They're accepted, however long their tokens are, and read back as the same vocabulary. A file is accepted only if it has exactly the lines that its vocabulary would be saved as.
 - **Words.** Words end where NOTES.md says, and never inside a UTF-8 character. A file has the same words in blocks as it has whole, in training and in encoding.
 - **Tokenizing.** In each word, the merge with the lowest rank is applied first, and the leftmost pair among equals, until no merge applies.
 - **The cache.** A cached word gets exactly the ids that fresh tokenizing gives, and the cache never has more entries than allowed.
-- **Training.** Each merge is of the most frequent pair in all the words read, and a tie goes to the pair whose bytes sort first. Training stops early only when no pair is left. It never spells two tokens alike, so the same words give the same merges in any order. src/training_rule.stet has the rule.
+- **Training.** No token is longer than the limit. Each merge is of the most frequent pair that fits it, in all the words read, and a tie goes to the pair whose bytes sort first. Training stops early only when no pair that fits is left, and blames the limit just when a longer pair is. It never spells two tokens alike, so with one limit, the same words give the same merges in any order. src/training_rule.stet has the rule.
 - **Vocabularies.** None, whether learned or loaded, merges a pair twice, and each merged token's id is greater than the ids of both its parts.
 
 **Where the proofs stop.** They cover one pass over one input (src/passes.stet), which is taken not to change while it's read, and they end with the pass's own record of what it has written. That the output has those bytes and no others, that each command passes on the right files and options, and that `train` reads every file named are only tested. So is the table of which bytes are letters, digits, marks and whitespace, which the rule for words shares with the code.
@@ -49,6 +52,6 @@ On 100 MB of source code, learning 50,000 tokens took about 2.5 s and 200 MB, en
 
 **Only tested:**
 - The cache's memory budget. test/memory.sh measures the built program's peak on short words, long words and words whose length keeps changing, and also checks that encoding and decoding don't hold the whole input. It needs GNU time, and is skipped without it. Measured with budgets from 2M to 64M, the cache took at most three quarters of its budget.
-- Which words the cache keeps, against a plain list, and the figures in the report.
+- Which words the cache keeps, against a plain list, the figures in the report, and the wording of messages.
 - Ids that aren't numbers or aren't in the vocabulary are refused, and so is part of a u16 or u32. A wrong file of merges or ids is refused after a few blocks. Merges with CR LF line endings, and ids with any whitespace between them, are accepted.
 - `-o` leaves the old file or the whole new one after any failure or crash, and doesn't replace an input that's named or redirected.

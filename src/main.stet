@@ -7,7 +7,7 @@ import ./encoder { Encoder }
 import ./id_format { Format }
 import ./merges_file
 import ./passes
-import ./training { MaxTokenBytes }
+import ./training { Ending, MaxTokenBytes }
 import ./vocabulary { TokenCount, UnknownId, Vocabulary, byte_tokens }
 import ./word_cache { Budget, MaxEntries }
 import ./word_counts { Corpus }
@@ -123,18 +123,24 @@ fn train(options: Train) {
   out = options.out?.path()
 
   // The work is done inside the save, so that a bad --out is found before it and not after.
-  var size = 0
+  var size = 0, ending = Ending.full
   io.save_or_print(out, add => {
     corpus = read_corpus(options.files, out)
-    vocabulary = training.learn(corpus, options.vocab_size, options.max_token_bytes)
+    (vocabulary, why) = training.learn(corpus, options.vocab_size, options.max_token_bytes)
     size = vocabulary.size()
+    ending = why
     add(merges_file.write(vocabulary))
   })
 
   merges = (size - byte_tokens).with_noun("merge", "merges")
   io.print_error("vocabulary: {size.with_commas()} tokens, from {merges}")
-  if size < options.vocab_size {
-    io.print_error("stopped early: the corpus has no more pairs to merge")
+  match ending {
+    :full => {}
+    :no_pairs => io.print_error("stopped early: the corpus has no more pairs to merge")
+    :only_long_pairs => io.print_error(
+      "stopped early: every pair that's left would make a token of more than "
+        + "{options.max_token_bytes} bytes"
+    )
   }
 }
 

@@ -15,6 +15,9 @@ const merges = """
 
   """
 
+const no_pairs = "stopped early: the corpus has no more pairs to merge"
+const too_long = "stopped early: every pair that's left would make a token of more than"
+
 // Runs a test's commands on a machine that starts with these files.
 fn with_tool(scene: fn()) {
   files: [(Str, [u8])] = [
@@ -62,8 +65,51 @@ fn doubling_merges(count: Int) -> Text {
 
 test "train learns no token of more than 256 bytes by default" with scenarios {
   with_tool(() => {
-    run = run_command("train --vocab-size 300", input: "a".repeat(512))
-    expect run.exit_code == 0 and run.stdout == doubling_merges(8)
+    expect run_command("train --vocab-size 300", input: "a".repeat(512)) == CommandResult {
+      stdout: doubling_merges(8),
+      stderr: "vocabulary: 264 tokens, from 8 merges\n{too_long} 256 bytes\n",
+    }
+  })
+}
+
+test "--max-token-bytes allows a token of just that size, and passes over a longer one"
+    with scenarios {
+  (limit, last) = each((3, `258 101 114 "er"`), (4, `258 32 257 " low"`))
+  with_tool(() => {
+    expect run_command(
+      "train --vocab-size 259 --max-token-bytes {limit}",
+      input: "low low low lower",
+    )
+      == CommandResult {
+        stdout: merges.replace(`258 32 257 " low"`, last),
+        stderr: "vocabulary: 259 tokens, from 3 merges\n",
+      }
+  })
+}
+
+test "train blames the limit for stopping early only if a pair is left" with scenarios {
+  start = "256 97 98 \"ab\"\n257 256 99 \"abc\"\n"
+  short = "260 tokens\n{start}258 100 101 \"de\"\n259 258 102 \"def\"\n"
+  whole = "261 tokens\n{start}258 257 100 \"abcd\"\n259 258 101 \"abcde\"\n260 259 102 \"abcdef\"\n"
+  (input, size, limit, saved, reason) = each(
+    ("abcdef", 300, 3, short, "{too_long} 3 bytes"),
+    ("abcdef", 260, 3, short, ""),
+    ("abcdef", 300, 6, whole, no_pairs),
+    ("abcdef", 300, 1, "256 tokens\n", "{too_long} 1 bytes"),
+    ("a,b", 300, 1, "256 tokens\n", no_pairs),
+    (
+      "a".repeat(1024),
+      300,
+      1000,
+      doubling_merges(9).trim_prefix("bpe vocabulary of "),
+      "{too_long} 1000 bytes",
+    ),
+  )
+
+  with_tool(() => {
+    run = run_command("train --vocab-size {size} --max-token-bytes {limit}", input: input)
+    expect run.exit_code == 0 and run.stdout == "bpe vocabulary of {saved}"
+    expect run.stderr.lines()[1..].join("\n") == reason
   })
 }
 

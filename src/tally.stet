@@ -23,6 +23,12 @@ pub fn Tally.count(self, pair: Pair) -> Int {
   if @pairs.get(pair) is some(occurrences) { occurrences.count } else { 0 }
 }
 
+pub fn Tally.is_empty(self) -> Bool {
+  claim result == every pair: Pair { @count(pair) == 0 }
+
+  @pairs.is_empty()
+}
+
 pub spec fn Tally.lists(self, pair: Pair, place: Place) -> Bool {
   @pairs.get(pair) is some(occurrences) and occurrences.places.has(place)
 }

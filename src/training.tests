@@ -6,7 +6,7 @@ import ./words
 fn learn_from(texts: [[u8]], size: TokenCount, max_bytes: MaxTokenBytes) -> Vocabulary {
   var corpus = Corpus.new()
   for text in texts { corpus.add(text) }
-  learn(corpus, size, max_bytes)
+  learn(corpus, size, max_bytes).0
 }
 
 type Merge = (List<u8>, List<u8>)

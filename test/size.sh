@@ -52,6 +52,19 @@ round_trip cached merges u16
 tr -dc a-z < corpus | head -c 1000000 > letters
 head -c 2000000 /dev/zero > zeros
 for word in letters zeros; do
-  "$PROGRAM" train "$word" --vocab-size 5000 -o long
-  round_trip "$word" long u16
+  for limit in 256 2000000; do
+    "$PROGRAM" train "$word" --vocab-size 5000 --max-token-bytes $limit -o long
+    round_trip "$word" long u16
+  done
 done
+
+# Once a word's pairs all occur just once, ties grow one token along it, as far as the limit.
+awk 'BEGIN {
+  srand(1)
+  for (n = 0; n < 1000000; n++) printf "%s", substr("ACGT", 1 + int(rand() * 4), 1)
+}' > dna
+
+"$PROGRAM" train dna --vocab-size 32000 -o long
+head -n 1 long | grep -q ' 32000 tokens'
+test "$(awk -F '"' 'length($2) > most { most = length($2) } END { print most }' long)" = 256
+round_trip dna long u16

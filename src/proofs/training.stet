@@ -31,9 +31,19 @@ spec fn is_queued(queued: [Candidate], tally: Tally, pair: Pair) -> Bool {
   }
 }
 
-spec fn is_best(tally: Tally, spellings: [List<u8>], best: Pair) -> Bool {
-  tally.count(best) > 0 and every pair: Pair {
-    not outranks(spellings, pair, tally.count(pair), best, tally.count(best))
+// A pair is queued, or will be by `offer_fresh`.
+spec fn is_pending(queued: [Candidate], tally: Tally, pair: Pair) -> Bool {
+  tally.fresh.has(pair) or is_queued(queued, tally, pair)
+}
+
+spec fn is_too_long(spellings: [List<u8>], max_bytes: Int, pair: Pair) -> Bool {
+  is_spelled(pair, spellings) and spellings[pair.left].size + spellings[pair.right].size > max_bytes
+}
+
+spec fn is_best(tally: Tally, spellings: [List<u8>], max_bytes: Int, best: Pair) -> Bool {
+  tally.count(best) > 0 and not is_too_long(spellings, max_bytes, best) and every pair: Pair {
+    is_too_long(spellings, max_bytes, pair)
+      or not outranks(spellings, pair, tally.count(pair), best, tally.count(best))
   }
 }
 
@@ -56,17 +66,24 @@ proof fn counted_pairs_are_spelled(index: PairIndex, vocabulary: Vocabulary) {
 }
 
 proof fn best_is_next(index: PairIndex, vocabulary: Vocabulary, max_bytes: Int, best: Pair) {
-  require index.merges == vocabulary.merges, is_best(index.tally, vocabulary.spellings, best)
+  require index.merges == vocabulary.merges,
+    is_best(index.tally, vocabulary.spellings, max_bytes, best)
   claim is_next(index.corpus, max_bytes, vocabulary.merges, best)
 
   counted_pairs_are_spelled(index, vocabulary)
-  prove every pair: Pair {
+  agrees_with_rule(index, vocabulary)
+}
+
+// The tally counts pairs, and the vocabulary spells tokens, as the rule does.
+proof fn agrees_with_rule(index: PairIndex, vocabulary: Vocabulary) {
+  require index.merges == vocabulary.merges
+  claim every pair: Pair {
     frequency(index.corpus, vocabulary.merges, pair) == index.tally.count(pair)
   } by {
     pair_index.counts_are_right(index, pair)
   }
 
-  prove every id: Id {
+  claim every id: Id {
     id >= vocabulary.size() or vocabulary.spellings[id] == bytes_of(vocabulary.merges, id)
   } by {
     if id < vocabulary.size() { training_rule.spelling_agrees(vocabulary, id) }

@@ -42,5 +42,19 @@ printf 'title\nlow low lower' > titled
 { read -r title; expect_exit 2 "$PROGRAM" train --vocab-size 259 -o titled; } < titled
 expect_text titled 'low low lower'
 
+# Nor is the result appended to an input, or written over it, through standard output.
+for redirection in '>>' '1<>'; do
+  expect_exit 2 sh -c "\"\$PROGRAM\" encode text -m merges $redirection text"
+  expect_text err 'standard output is one of the inputs'
+  printf 'low low low lower' | cmp - text
+done
+
+# The shell has emptied the last run's merges, so they can be among the inputs.
+cp text corpus.txt
+for run in first second; do
+  "$PROGRAM" train *.txt --vocab-size 259 > merges.txt 2> err
+  cmp merges.txt merges
+done
+
 expect_exit 0 "$PROGRAM" --help
 expect_text out usage

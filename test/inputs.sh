@@ -1,49 +1,91 @@
 #!/bin/sh
-# Gives each command its input in every way that a shell can, and checks that -o is refused just
-# when it would replace that input. The simulated machine has no descriptors to try this with.
+# Gives each command its input and its output in every way that a shell can, and checks that a run
+# is refused just when it would change that input. The simulated machine has no descriptors to try
+# this with.
 set -eu
 
 printf 'low low lower\n' > text
 "$PROGRAM" train text --vocab-size 259 -o merges 2> err
-printf '257\n258\n' > original  # This is both a text and a file of ids.
+printf '257\n258\n' > ids  # This is a text too.
 ln -s in link
 
 failures=0
 
-# Runs a shell line, and checks its exit code and that the input is as it was.
+# Runs a shell line with a copy of $original as `in`. Checks its exit code, that `in` is as it was,
+# and that its messages have the third argument, if there is one.
 check() {
   rm -f in hard_link
-  cp original in
+  cp "$original" in
   ln in hard_link
+  echo old > other
   code=0
   sh -c "$2" > printed 2> err || code=$?
-  if [ "$code" != "$1" ] || ! cmp -s in original; then
+  if [ "$code" != "$1" ] || ! cmp -s in "$original" || { [ $# = 3 ] && ! grep -qF -- "$3" err; }
+  then
     echo "$2: expected exit code $1 and the same input, but got $code: $(head -n 1 err)"
     failures=$((failures + 1))
   fi
 }
 
-for command in 'train --vocab-size 259' 'encode -m merges' 'decode -m merges'; do
-  for source in \
-    '%s in' '%s link' '%s hard_link' '%s < in' '%s <> in' '{ read -r first; %s; } < in' \
-    '%s /dev/stdin < in' '%s /dev/fd/3 3< in'
-  do
-    for out in in ./in link hard_link; do
-      check 2 "$(printf "$source" "\"\$PROGRAM\" $command -o $out")"
-    done
+# Tries every output with a shell line that reads `in`, and has %s where the output goes.
+check_outputs() {
+  for out in in ./in link hard_link; do
+    check 2 "$(printf "$1" "-o $out")" '--out is one of the inputs'
+  done
 
-    for out in other /dev/null /dev/stdout; do
-      check 0 "$(printf "$source" "\"\$PROGRAM\" $command -o $out")"
-    done
+  for out in '>> in' '1<> in' '>> link' '>> hard_link' '-o /dev/stdout >> in' '-o /dev/fd/1 1<> in'
+  do
+    check 2 "$(printf "$1" "$out")" 'standard output is one of the inputs'
+
+    # Not even the refusal may be written there.
+    check 2 "$(printf "$1" "$out 2>&1")"
+  done
+
+  for out in '-o other' '-o /dev/null' '-o /dev/stdout' '-o other >> in' '1<> other' '> /dev/null'
+  do
+    check 0 "$(printf "$1" "$out")"
+  done
+
+  # Any other file gets the bytes that -o saves, after its own.
+  check 0 "$(printf "$1" '-o saved') && $(printf "$1" '>> other') &&
+    { echo old; cat saved; } | cmp - other"
+}
+
+bpe='"$PROGRAM"'
+
+original=ids
+for command in 'train --vocab-size 259' 'encode -m merges' 'decode -m merges'; do
+  run="$bpe $command"
+  for line in \
+    "$run %s in" "$run %s link" "$run %s hard_link" "$run %s < in" "$run %s <> in" \
+    "{ read -r first; $run %s; } < in" "$run %s /dev/stdin < in" "$run %s /dev/fd/3 3< in"
+  do
+    check_outputs "$line"
   done
 
   # Standard input isn't an input when a file is named.
-  check 0 "\"\$PROGRAM\" $command in -o other < other"
-  check 0 "cat in | \"\$PROGRAM\" $command -o other"
+  check 0 "$run in -o other < other"
+  check 0 "$run in >> other < other"
+  check 0 "cat in | $run -o other"
+  check 0 "$run in -o saved && cat in | $run | cmp - saved"
 
   # A device, such as a terminal, can be both, since writing to it replaces nothing.
-  check 0 "\"\$PROGRAM\" $command -o /dev/null < /dev/null"
-  check 0 "\"\$PROGRAM\" $command -o /dev/null /dev/null"
+  check 0 "$run -o /dev/null < /dev/null"
+  check 0 "$run -o /dev/null /dev/null"
+  check 0 "$run < /dev/null > /dev/null"
+
+  # So can a file that's empty, if it's standard output.
+  check 0 "$run other > other"
+  check 0 "$run other -o /dev/stdout > other"
+done
+
+check_outputs "$bpe train --vocab-size 259 %s text in text"
+
+original=merges
+for command in encode decode; do
+  check_outputs "$bpe $command ids %s -m in"
+  check_outputs "$bpe $command %s -m link < ids"
+  check_outputs "$bpe $command ids %s -m /dev/stdin < in"
 done
 
 test "$failures" = 0

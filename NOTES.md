@@ -1,6 +1,7 @@
 # Notes
 
 ## Open questions about the spec
+- **Should standard error be kept out of the inputs too?** Here it isn't, apart from the refusal under `2>&1` below. So `bpe encode corpus -m merges -o ids 2>> corpus` adds the report to the corpus, and an error message can get there in the same way. Such a run could only be refused in silence.
 - **Should a file of ids record its format, its merges and its length?** Here it's just the ids, which a training script can map directly. So `decode` can give wrong bytes and exit with 0 if it gets the wrong `--format` or merges, or a file that's cut short. A header or a second file would catch all three.
 - **Must the last id in a text end with a newline?** Here it needn't, so that other programs' ids decode, and so a file that's cut inside "258" ends with the id 25. Requiring one would refuse both.
 - **What is a word?** The spec doesn't say. Here it's a run of letters, of digits, of other marks or of whitespace, and one space in front of any but the last goes with it. Every byte above 127 counts as a letter. A change to this changes the ids that saved merges give.
@@ -15,10 +16,10 @@
 4. The cache stays within the entries and the memory that I allowed it.
 5. Training never learns a token longer than my limit. The same corpus and limit always give the same merges: the most frequent pair that fits is next, and a tie goes to the pair whose bytes sort first.
 6. No pair is merged twice, and a merged token's id is greater than the ids of both its parts.
-7. A run that fails never leaves me half an output file, and no run overwrites its own input.
+7. A run that fails never leaves me half an output file. No run changes a file that I named or redirected as its input, whether it writes by `-o` or to standard output.
 8. Merges that I've already saved give the same ids as before.
 
-Rule 7 is about `-o`, and an input that's named or redirected. It can't see the file behind a pipe. What goes to standard output is written as it's ready, even if the shell sends it to an input.
+Rule 7's first sentence is about `-o`, since standard output is written as it's ready. Its second can't see the file behind a pipe, or undo a `>` that has emptied an input before the run starts. It lets standard output be an input that's empty, so that `bpe train *.txt --vocab-size 259 > merges.txt` can be run twice.
 
 ## Other rules that a user would notice
 - The end of each file ends a word, so no pair is counted across two files.
@@ -27,6 +28,8 @@ Rule 7 is about `-o`, and an input that's named or redirected. It can't see the 
 - A merges file is refused if it's cut short or any line disagrees with itself. CR LF line endings, a byte-order mark and a missing last newline are accepted.
 - A file that plainly isn't merges, or isn't ids, is refused without being read to its end.
 - A terminal, /dev/null or a socket can be both an input and `-o`.
+- If the result would go to standard output, and that's a regular file that isn't empty and is also an input or the merges, the run says so and exits with 2 before it reads anything. If standard error is that file too, as after `2>&1`, it exits with 2 and says nothing.
+- `-o /dev/stdout` and `-o /dev/fd/1` are the same as no `-o`.
 - `--format u16` is refused for a vocabulary of more than 65,536 tokens.
 - `decode` has to be given the format and the merges that `encode` had. It refuses an id that the vocabulary lacks, text that isn't a number, and a u16 or u32 that's cut short.
 - When ids are read as text, any whitespace can separate them.

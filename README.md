@@ -27,7 +27,7 @@ Ids 0 to 255 are the bytes, and count toward `--vocab-size`. The merges are list
 | `--cache-entries N` | encode | The most words to cache: 250,000 by default |
 | `--cache-memory SIZE` | encode | The cache's memory budget: 64M by default, and 0 turns the cache off |
 
-It exits with 1 if it finds a file damaged or can't read or write one, and with 2 for a wrong command line. A file of ids has no header or checksum, so `decode` may not notice that one is cut short, or that it's given the wrong format or merges.
+It exits with 1 if it finds a file damaged or can't read or write one, and with 2 for a wrong command line, or if `-o` or standard output would change one of its inputs. A file of ids has no header or checksum, so `decode` may not notice that one is cut short, or that it's given the wrong format or merges.
 
 ## Time and memory
 On 100 MB of source code, learning 50,000 tokens took about 2.5 s and 200 MB, encoding took about 2.5 s and 35 MB, and decoding took 0.4 s. Training holds each different word once, at 50 bytes or more for each of its bytes. Encoding holds the vocabulary, the cache and about 40 bytes for each byte of the longest word.
@@ -55,3 +55,4 @@ Words are never cut, but `--max-token-bytes` keeps a long one from making huge t
 - Which words the cache keeps, against a plain list, the figures in the report, and the wording of messages.
 - Ids that aren't numbers or aren't in the vocabulary are refused, and so is part of a u16 or u32. A wrong file of merges or ids is refused after a few blocks. Merges with CR LF line endings, and ids with any whitespace between them, are accepted.
 - `-o` leaves the old file or the whole new one after any failure or crash, and doesn't replace an input that's named or redirected.
+- Nothing is printed into such an input, unless it's empty. test/inputs.sh tries each kind of input with each kind of output.

@@ -15,6 +15,11 @@ import ./word_counts { Corpus }
 // A file is only ever written by a save that's all or nothing.
 claim never uses files except [files.read, io.save_or_print]
 
+// Every input that's opened was given to `choose_output`, which compares it with standard output.
+claim before open_input(file, _) {
+  any choose_output(_, inputs) returned _ { inputs.has(file) }
+}
+
 // Learns byte-pair merges from a corpus, and tokenizes text with them.
 type Command =
   | train(Train)    // learn merges from the files, or from standard input
@@ -83,6 +88,9 @@ MemorySize is FromText {
 // A command line that parses, but asks for something that can't be done.
 type Misuse { reason: LogLine }
 
+// Standard output is one of the inputs. After `2>&1`, a message would spoil that input too.
+type PrintsToInput { is_stderr_too: Bool }
+
 // Describes a file, or what standard input comes from if there's none.
 fn stat_input(input: Path?) -> io.Stat? {
   if input is some(path) { return io.stat(path) }
@@ -92,12 +100,30 @@ fn stat_input(input: Path?) -> io.Stat? {
   io.stat("/dev/stdin")
 }
 
+fn is_input(output: io.Stat, input: Path?) -> Bool {
+  stat_input(input) is some(source) and source.is_same_file(output)
+}
+
 // Whether saving to `out` would replace an input. A terminal or a socket can be both.
 fn would_replace(out: Path, input: Path?) -> Bool {
   io.stat(out) is some(output)
     and output.kind is not (:char_device | :socket)
-    and stat_input(input) is some(source)
-    and source.is_same_file(output)
+    and is_input(output, input)
+}
+
+// Returns the file to save to, or none for standard output, unless printing would spoil an input.
+fn choose_output(out: cli.File?, inputs: [cli.File?]) -> Path? {
+  if out is some(file) and file.text() is not ("/dev/stdout" | "/dev/fd/1") { return file.path() }
+
+  // An empty file has nothing to lose, and is what a second `train *.txt > merges.txt` finds.
+  if io.stat("/dev/stdout") is some(output)
+      and output.kind is :file
+      and output.size > 0
+      and inputs.any(input => is_input(output, input?.path())) {
+    fail PrintsToInput { is_stderr_too: io.is_same_file("/dev/stdout", "/dev/stderr") }
+  }
+
+  none
 }
 
 // Opens a file, or standard input if there's none, unless it's the file that `out` will replace.
@@ -112,20 +138,25 @@ fn open_input(file: cli.File?, out: Path?) -> io.Reader {
   io.reader_or_stdin(input)
 }
 
-fn read_corpus(files: [cli.File], out: Path?) -> Corpus {
+fn read_corpus(inputs: [cli.File?], out: Path?) -> Corpus {
   var corpus = Corpus.new()
-  if files.is_empty() { passes.count_words(edit corpus, open_input(none, out)) }
-  for file in files { passes.count_words(edit corpus, open_input(file, out)) }
+  for file in inputs { passes.count_words(edit corpus, open_input(file, out)) }
   corpus
 }
 
 fn train(options: Train) {
-  out = options.out?.path()
+  inputs: List<cli.File?> = if options.files.is_empty() {
+    [none]
+  } else {
+    options.files.map(file => some(file))
+  }
+
+  out = choose_output(options.out, inputs)
 
   // The work is done inside the save, so that a bad --out is found before it and not after.
   var size = 0, ending = Ending.full
   io.save_or_print(out, add => {
-    corpus = read_corpus(options.files, out)
+    corpus = read_corpus(inputs, out)
     (vocabulary, why) = training.learn(corpus, options.vocab_size, options.max_token_bytes)
     size = vocabulary.size()
     ending = why
@@ -160,7 +191,7 @@ fn read_vocabulary(merges: cli.File, format: Format, out: Path?) -> Vocabulary {
 }
 
 fn encode(options: Encode) {
-  out = options.out?.path()
+  out = choose_output(options.out, [options.merges, options.file])
   vocabulary = read_vocabulary(options.merges, options.format, out)
   budget = Budget { entries: options.cache_entries, bytes: options.cache_memory.bytes }
 
@@ -173,7 +204,7 @@ fn encode(options: Encode) {
 }
 
 fn decode(options: Decode) {
-  out = options.out?.path()
+  out = choose_output(options.out, [options.merges, options.file])
   format = options.format
   vocabulary = read_vocabulary(options.merges, format, out)
   io.save_or_print(out, add => {
@@ -199,6 +230,8 @@ fn main() -> u8 {
       id_format.Damage(damage) => io.report(1, "bpe: {damage.message}")
       UnknownId(unknown) => io.report(1, "bpe: the vocabulary has no token {unknown.id}")
       Misuse(misuse) => cli.report(cli.invalid("bpe", misuse.reason))
+      PrintsToInput { is_stderr_too: true } => 2
+      PrintsToInput(_) => cli.report(cli.invalid("bpe", "standard output is one of the inputs"))
     }
   }
 

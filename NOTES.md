@@ -2,12 +2,6 @@
 
 ## Open questions about the spec
 - **Should standard error be kept out of the inputs too?** Here it isn't, apart from the refusal under `2>&1` below. So `bpe encode corpus -m merges -o ids 2>> corpus` adds the report to the corpus, and an error message can get there in the same way. Such a run could only be refused in silence.
-- **Should a file of ids record its format, its merges and its length?** Here it's just the ids, which a training script can map directly. So `decode` can give wrong bytes and exit with 0 if it gets the wrong `--format` or merges, or a file that's cut short. A header or a second file would catch all three.
-- **Must the last id in a text end with a newline?** Here it needn't, so that other programs' ids decode, and so a file that's cut inside "258" ends with the id 25. Requiring one would refuse both.
-- **What is a word?** The spec doesn't say. Here it's a run of letters, of digits, of other marks or of whitespace, and one space in front of any but the last goes with it. Every byte above 127 counts as a letter. A change to this changes the ids that saved merges give.
-- **Which pair's "bytes sort first"?** Here the left tokens' bytes are compared, and then the right tokens'. So ("a", "z") goes before ("ab", "c"), although "az" sorts after "abc".
-- **Do overlapping pairs count?** Here they do, so "aaa" counts ("a", "a") twice, although only the left one is merged.
-- **Is a pair that occurs just once worth a merge?** Here it is.
 
 ## Rules that must always hold
 1. Decoding my ids gives back my exact bytes, whatever they were.
@@ -22,6 +16,10 @@
 Rule 7's first sentence is about `-o`, since standard output is written as it's ready. Its second can't see the file behind a pipe, or undo a `>` that has emptied an input before the run starts. It lets standard output be an input that's empty, so that `bpe train *.txt --vocab-size 259 > merges.txt` can be run twice.
 
 ## Other rules that a user would notice
+- A word is a run of letters, of digits, of other marks or of whitespace, and one space in front of any but the last goes with it. Every byte above 127 counts as a letter. Words are never cut, however long they are.
+- In a tie, the left tokens' bytes are compared, and then the right tokens'. So ("a", "z") goes before ("ab", "c"), although "az" sorts after "abc".
+- Overlapping pairs all count, so "aaa" counts ("a", "a") twice, although only the left one is merged.
+- A pair that occurs just once is merged like any other.
 - The end of each file ends a word, so no pair is counted across two files.
 - If the corpus runs out of pairs, or only pairs that are too long are left, `train` saves the smaller vocabulary, says which it was and exits with 0.
 - `--max-token-bytes` is a whole number of 1 or more, and like other numbers it has to fit in a signed 64-bit integer. The merges file doesn't record it, and `encode` and `decode` accept tokens of any length.
@@ -31,8 +29,9 @@ Rule 7's first sentence is about `-o`, since standard output is written as it's 
 - If the result would go to standard output, and that's a regular file that isn't empty and is also an input or the merges, the run says so and exits with 2 before it reads anything. If standard error is that file too, as after `2>&1`, it exits with 2 and says nothing.
 - `-o /dev/stdout` and `-o /dev/fd/1` are the same as no `-o`.
 - `--format u16` is refused for a vocabulary of more than 65,536 tokens.
+- A file of ids is just the ids, with no header, so that a training script can map it.
 - `decode` has to be given the format and the merges that `encode` had. It refuses an id that the vocabulary lacks, text that isn't a number, and a u16 or u32 that's cut short.
-- When ids are read as text, any whitespace can separate them.
+- When ids are read as text, any whitespace can separate them, and the last needs no newline. So a file that's cut inside "258" ends with the id 25.
 - The cache drops the word that was used longest ago. `--cache-memory` makes room for one word per 256 bytes and one id per 64, and a word with more ids than that is tokenized but not cached.
 - The hit rate is the share of all words that were found in the cache. Empty input gives no ids, and a report that says it was empty.
 - K, M and G in `--cache-memory` are powers of 1,024.

@@ -1,4 +1,5 @@
 // Inputs that several modules' tests share.
+import ./specials { Specials }
 import ./vocabulary { Id, Pair, Vocabulary, byte_tokens }
 
 // With so few bytes, generated text is full of repeats, overlaps and ties.
@@ -25,4 +26,21 @@ pub fn picked_vocabulary(picks: [(u8, u8)]) -> Vocabulary {
   }
 
   vocabulary
+}
+
+pub fn specials_of(texts: [Str]) -> Specials {
+  var specials = Specials.new()
+  for text in texts { specials.add(text) }
+  specials
+}
+
+// Makes a few special texts that are short enough to occur, overlap and start with each other.
+pub fn picked_specials(picks: [List<Letter>]) -> Specials {
+  var specials = Specials.new()
+  for letters in picks.first_items(4) {
+    text = text_of(letters.first_items(1 + letters.size % 5))
+    if not text.is_empty() and not specials.texts.has(text) { specials.add(text) }
+  }
+
+  specials
 }

@@ -1,0 +1,139 @@
+// Special texts, such as "<|end|>", each of which is one token wherever it occurs.
+//
+// They're found before words are. The one that starts first wins, then the longest, and the search
+// goes on after it.
+
+pub type Specials {
+  pub readonly texts: List<List<u8>>,
+  known: Set<List<u8>>,
+  // For each byte, the indexes of the texts that start with it.
+  starting_with: List<List<Size>>,
+}
+  // None is empty or repeated.
+  claim every text in @texts { text.size > 0 }
+  claim every later in 0..@texts.size {
+    every earlier in 0..later { @texts[earlier] != @texts[later] }
+  }
+  // The other fields are indexes of `texts`.
+  claim every text: List<u8> { @known.has(text) == @texts.has(text) }
+  claim @starting_with.size == 256
+  claim every index, text in @texts { @starting_with[text[0]].has(index) }
+  claim every indexes in @starting_with {
+    every index in indexes { index < @texts.size }
+  }
+
+pub table SpecialError | message: LogLine {
+  empty                | "a special token can't be empty"
+  repeated             | "a special token is repeated"
+}
+
+pub fn Specials.new() -> Specials {
+  claim result.texts.is_empty()
+
+  Specials { texts: [], known: Set(), starting_with: List.filled(256, List<Size>()) }
+}
+
+pub fn Specials.add(edit self, text: [u8]) {
+  claim fails == (text.is_empty() or (old @texts).has(text))
+  claim if succeeds { @texts == old @texts + [text] }
+
+  if text.is_empty() { fail SpecialError.empty }
+  if @known.has(text) { fail SpecialError.repeated }
+
+  @known.add(text)
+  @starting_with[text[0]].push(@texts.size)
+  @texts.push(text)
+}
+
+pub spec fn occurs_at(text: [u8], special: [u8], at: Int) -> Bool {
+  special.size > 0 and appears_at(text, special, at)
+}
+
+// The index of the longest special text that starts at `at`, if any does.
+spec fn longest_at(specials: [List<u8>], text: [u8], at: Int) -> Int? {
+  decreases specials.size
+  claim if result is some(index) {
+    0 <= index < specials.size and occurs_at(text, specials[index], at)
+  }
+
+  claim every other in specials {
+    not occurs_at(text, other, at) or (result is some(index) and other.size <= specials[index].size)
+  }
+
+  last = specials.last() else return none
+  best = longest_at(specials[..specials.size - 1], text, at)
+  if not occurs_at(text, last, at) { return best }
+  if best is some(index) and specials[index].size >= last.size { best } else { specials.size - 1 }
+}
+
+// Where the first special text from `from` on starts, or else where the text ends.
+spec fn next_start(specials: [List<u8>], text: [u8], from: Int) -> Int {
+  decreases text.size - from
+  claim min(from, text.size) <= result <= text.size
+  claim result == text.size or longest_at(specials, text, result) is not none
+  claim every at in from..result { longest_at(specials, text, at) is none }
+
+  if from >= text.size { return text.size }
+  if longest_at(specials, text, from) is none { next_start(specials, text, from + 1) } else { from }
+}
+
+fn Specials.longest_at(self, text: [u8], at: Size) -> Size? {
+  require at < text.size
+  claim result == longest_at(@texts, text, at)
+
+  var best: Size? = none, best_size = 0
+  candidates = @starting_with[text[at]]
+  for done, index in candidates {
+    invariant if best is some(chosen) {
+      chosen < @texts.size
+        and occurs_at(text, @texts[chosen], at)
+        and best_size == @texts[chosen].size
+    } else {
+      best_size == 0
+    }
+
+    invariant every other in candidates[..done] {
+      not occurs_at(text, @texts[other], at) or @texts[other].size <= best_size
+    }
+
+    special = @texts[index]
+    if special.size > best_size and text[at..].starts_with(special) {
+      (best, best_size) = (index, special.size)
+    }
+  }
+
+  prove every special in @texts {
+    not occurs_at(text, special, at) or special.size <= best_size
+  }
+
+  prove if best is some(mine) and longest_at(@texts, text, at) is some(other) {
+    @texts[mine] == @texts[other]
+  }
+
+  best
+}
+
+// The special text `texts[index]` was found at `start..end`.
+pub data Found { index: Size, start: Size, end: Size }
+
+// Returns the special text that starts first, and the longest of those that start there.
+pub fn Specials.find(self, text: [u8]) -> Found? {
+  spec start = next_start(@texts, text, 0)
+  claim if result is some(found) {
+    found.start == start
+      and longest_at(@texts, text, start) == found.index
+      and found.end == start + @texts[found.index].size
+  } else {
+    start == text.size
+  }
+
+  if @texts.is_empty() { return none }
+
+  for at in 0..text.size {
+    if @longest_at(text, at) is some(index) {
+      return Found { index, start: at, end: at + @texts[index].size }
+    }
+  }
+
+  none
+}

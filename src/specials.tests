@@ -1,0 +1,32 @@
+import ./samples { Letter, picked_specials, specials_of, text_of }
+
+test "an empty or repeated text is refused" {
+  var specials = specials_of(["<s>", "<s>\n"])
+  expect specials.add("") fails :empty
+  expect specials.add("<s>") fails :repeated
+  expect specials.texts.size == 2
+}
+
+test "the text that starts first wins, and then the longest" {
+  specials = specials_of(["ab", "abc", "bcde"])
+  expect specials.find("xabcde") == Found { index: 1, start: 1, end: 4 }
+  expect specials.find("abbcde") == Found { index: 0, start: 0, end: 2 }
+  expect specials.find("aabd") == Found { index: 0, start: 1, end: 3 }
+  expect specials.find("a bcde") == Found { index: 2, start: 2, end: 6 }
+  expect specials.find(each("", "a", "bcd")) is none
+}
+
+test "matches a plain version" (picks: List<List<Letter>>, letters: List<Letter>) {
+  specials = picked_specials(picks)
+  text = text_of(letters)
+  var all = List<Found>()
+  for index, special in specials.texts {
+    for start in 0..text.size {
+      if text[start..].starts_with(special) {
+        all.push(Found { index, start, end: start + special.size })
+      }
+    }
+  }
+
+  expect specials.find(text) == all.min_by(found => (found.start, -found.end))
+}

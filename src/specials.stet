@@ -1,10 +1,14 @@
 // Special texts, such as "<|end|>", each of which is one token wherever it occurs.
 //
 // They're found before words are. The one that starts first wins, then the longest, and the search
-// goes on after it.
+// goes on after it. The text on each side of one is cut into words as if it were a whole file.
+import ./words { words_of }
+
+part proofs/specials
 
 pub type Specials {
   pub readonly texts: List<List<u8>>,
+  max_size: Size = 0,
   known: Set<List<u8>>,
   // For each byte, the indexes of the texts that start with it.
   starting_with: List<List<Size>>,
@@ -14,7 +18,9 @@ pub type Specials {
   claim every later in 0..@texts.size {
     every earlier in 0..later { @texts[earlier] != @texts[later] }
   }
-  // The other fields are indexes of `texts`.
+  // The other fields follow from `texts`.
+  claim every text in @texts { text.size <= @max_size }
+  claim @max_size == 0 or any text in @texts { text.size == @max_size }
   claim every text: List<u8> { @known.has(text) == @texts.has(text) }
   claim @starting_with.size == 256
   claim every index, text in @texts { @starting_with[text[0]].has(index) }
@@ -40,6 +46,7 @@ pub fn Specials.add(edit self, text: [u8]) {
   if text.is_empty() { fail SpecialError.empty }
   if @known.has(text) { fail SpecialError.repeated }
 
+  @max_size = max(@max_size, text.size)
   @known.add(text)
   @starting_with[text[0]].push(@texts.size)
   @texts.push(text)
@@ -75,6 +82,53 @@ spec fn next_start(specials: [List<u8>], text: [u8], from: Int) -> Int {
 
   if from >= text.size { return text.size }
   if longest_at(specials, text, from) is none { next_start(specials, text, from + 1) } else { from }
+}
+
+// A word, or a special text by its index.
+pub spec type Piece = word([u8]) | special(Int)
+
+pub spec fn plain_pieces(text: [u8]) -> [Piece] { words_of(text).map(word => Piece.word(word)) }
+
+// The rule: a text's words and special texts, in order. The text may be a whole file, of any size.
+pub spec fn pieces_of(specials: [List<u8>], text: [u8]) -> [Piece] {
+  decreases text.size
+
+  start = next_start(specials, text, 0)
+  index = longest_at(specials, text, start) else return plain_pieces(text)
+  plain_pieces(text[..start])
+    + [Piece.special(index)]
+    + pieces_of(specials, text[start + specials[index].size..])
+}
+
+// Whether a text can be cut here without cutting a word or a special text that's found.
+pub spec fn can_cut(specials: [List<u8>], text: [u8], at: Int) -> Bool {
+  decreases text.size
+  claim if result { 0 <= at <= text.size }
+
+  if at == 0 or at == text.size { return true }
+  start = next_start(specials, text, 0)
+  if at <= start { return words.can_cut(text[..start], at) }
+  index = longest_at(specials, text, start) else return false
+  end = start + specials[index].size
+  at >= end and can_cut(specials, text[end..], at - end)
+}
+
+pub proof fn cutting_keeps_pieces(specials: [List<u8>], text: [u8], at: Int) {
+  require can_cut(specials, text, at)
+  claim pieces_of(specials, text)
+    == pieces_of(specials, text[..at]) + pieces_of(specials, text[at..])
+  decreases text.size
+
+  start = next_start(specials, text, 0)
+  if 0 < at <= start {
+    cut_before_any_special(specials, text, at)
+  } else if 0 < at < text.size and longest_at(specials, text, start) is some(index) {
+    end = start + specials[index].size
+    first_is_kept(specials, text, at)
+    cutting_keeps_pieces(specials, text[end..], at - end)
+    prove text[..at][end..] == text[end..][..at - end] and text[end..][at - end..] == text[at..]
+    prove text[..at][..start] == text[..start]
+  }
 }
 
 fn Specials.longest_at(self, text: [u8], at: Size) -> Size? {
@@ -136,4 +190,31 @@ pub fn Specials.find(self, text: [u8]) -> Found? {
   }
 
   none
+}
+
+// Returns how much of `text` is whole words and special texts, whatever bytes may follow it.
+pub fn Specials.whole_size(self, text: [u8]) -> Size {
+  claim result <= text.size
+  claim every rest: List<u8> { can_cut(@texts, text + rest, result) }
+
+  // From here on, the bytes that follow could complete a special text, or a longer one.
+  unsure = text.size - @max_size
+  var at: Size = 0
+  while @find(text[at..]) is some(found) and at + found.start < unsure {
+    invariant at <= text.size
+    invariant every rest: List<u8> { is_fresh_start(@texts, text + rest, at) }
+
+    prove every rest: List<u8> { is_fresh_start(@texts, text + rest, at + found.end) } by {
+      sure_special_stays(@texts, text, rest, at, unsure)
+    }
+
+    at += found.end
+  }
+
+  size = words.whole_size(text[at..max(at, unsure)])
+  prove every rest: List<u8> { can_cut(@texts, text + rest, at + size) } by {
+    sure_words_stay(@texts, text, rest, at, unsure, size)
+  }
+
+  at + size
 }

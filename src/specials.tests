@@ -30,3 +30,31 @@ test "matches a plain version" (picks: List<List<Letter>>, letters: List<Letter>
 
   expect specials.find(text) == all.min_by(found => (found.start, -found.end))
 }
+
+// Lists the words, and the special texts in brackets.
+fn Specials.shown(self, text: [u8]) -> List<Text> {
+  found = @find(text) else return words.split(text).map(word => word.utf8_lossy())
+  @shown(text[..found.start]) + ["[{found.index}]"] + @shown(text[found.end..])
+}
+
+test "a text that's cut after its whole pieces has the same pieces" (
+  picks: List<List<Letter>>,
+  letters: List<Letter>,
+) {
+  specials = picked_specials(picks)
+  text = text_of(letters.first_items(40))
+  for seen in 0..=text.size {
+    cut = specials.whole_size(text[..seen])
+    expect specials.shown(text[..cut]) + specials.shown(text[cut..]) == specials.shown(text)
+  }
+}
+
+test "a word that's full of special texts isn't held back" {
+  expect specials_of(["aa"]).whole_size("a".repeat(101)) == 100
+  expect specials_of(["<s>", "<s>\n"]).whole_size("<s>".repeat(10)) == 27
+  expect specials_of(["x"]).whole_size("abxabxab") == 6
+}
+
+test "with no special texts, just what words need is held back" (letters: List<Letter>) {
+  expect Specials.new().whole_size(text_of(letters)) == words.whole_size(text_of(letters))
+}

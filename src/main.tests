@@ -15,6 +15,8 @@ const merges = """
 
   """
 
+const merges_with_end = merges.replace("259 tokens", "260 tokens") + "259 special \"<|end|>\"\n"
+
 const no_pairs = "stopped early: the corpus has no more pairs to merge"
 const too_long = "stopped early: every pair that's left would make a token of more than"
 
@@ -23,6 +25,7 @@ fn with_tool(scene: fn()) {
   files: [(Str, [u8])] = [
     ("corpus", corpus),
     ("merges", merges),
+    ("special", merges_with_end),
     ("ids", "257 258"),
     ("old", "old\n"),
   ]
@@ -164,6 +167,13 @@ test "any bytes come back from their ids, in each format" (
     expect run_command("encode in -m learned -f {format.name} -o ids").exit_code == 0
     expect run_command("decode ids -m learned -f {format.name} -o out") == CommandResult {}
     expect read_file_bytes("out") == input
+  })
+}
+
+test "decode gives a special token's text" with scenarios {
+  with_tool(() => {
+    expect run_command("decode -m special", input: "257 259 258 259")
+      == CommandResult { stdout: "low<|end|> low<|end|>" }
   })
 }
 

@@ -1,13 +1,16 @@
 // The saved form of a vocabulary: a heading, and then a line for each merge in order of rank, with
-// the new token's id, the ids of its two parts and its bytes.
+// the new token's id, the ids of its two parts and its bytes. A line for each special token
+// follows.
 //
-//     bpe vocabulary of 258 tokens
+//     bpe vocabulary of 259 tokens
 //     256 32 116 " t"
 //     257 256 104 " th"
+//     258 special "<|end|>"
 //
-// Only the parts are needed. The rest is for people, and lets a reader notice damage.
+// Only the parts and the special texts are needed. The rest is for people, and lets a reader notice
+// damage.
 import codec
-import ./vocabulary { Id, Pair, TokenCount, Vocabulary, byte_tokens }
+import ./vocabulary { Id, Pair, TokenCount, Vocabulary, byte_tokens, max_tokens }
 
 part proofs/merges_file
 
@@ -41,31 +44,36 @@ spec fn line_of(id: Int, pair: Pair, spelling: [u8]) -> [u8] {
     + "\""
 }
 
-// The heading, and then the lines for the first `count` merges.
+spec fn special_line_of(id: Int, text: [u8]) -> [u8] {
+  signed_decimal(id) + " special \"" + text.flat_map(byte => escaped(byte)) + "\""
+}
+
+spec fn line_for(vocabulary: Vocabulary, id: Int) -> [u8] {
+  require byte_tokens <= id < vocabulary.size()
+
+  if id >= vocabulary.first_special() { return special_line_of(id, vocabulary.spellings[id]) }
+  line_of(id, vocabulary.merges[id - byte_tokens], vocabulary.spellings[id])
+}
+
+// The heading, and then the lines for the first `count` tokens after the bytes.
 spec fn lines_of(vocabulary: Vocabulary, count: Int) -> [[u8]] {
-  require 0 <= count <= vocabulary.merges.size
+  require 0 <= count <= vocabulary.size() - byte_tokens
   decreases count
   claim result.size == count + 1
   claim result[0] == heading_of(vocabulary.size())
-  claim every rank in 0..count {
-    result[rank + 1] == line_of(
-      byte_tokens + rank,
-      vocabulary.merges[rank],
-      vocabulary.spellings[byte_tokens + rank],
-    )
+  claim every index in 1..=count {
+    result[index] == line_for(vocabulary, byte_tokens + index - 1)
   }
 
   if count == 0 { return [heading_of(vocabulary.size())] }
-  id = byte_tokens + count - 1
-  lines_of(vocabulary, count - 1)
-    + [line_of(id, vocabulary.merges[count - 1], vocabulary.spellings[id])]
+  lines_of(vocabulary, count - 1) + [line_for(vocabulary, byte_tokens + count - 1)]
 }
 
 spec fn joined(lines: [[u8]]) -> [u8] { lines.flat_map(line => line + "\n") }
 
 // What a vocabulary's file holds.
 pub spec fn written(vocabulary: Vocabulary) -> [u8] {
-  joined(lines_of(vocabulary, vocabulary.merges.size))
+  joined(lines_of(vocabulary, vocabulary.size() - byte_tokens))
 }
 
 fn heading(size: Int) -> Text {
@@ -80,12 +88,57 @@ fn escape(spelling: [u8]) -> Text {
   codec.escape_bytes(spelling)
 }
 
-fn merge_line(vocabulary: Vocabulary, id: Int) -> Text {
+// Returns the byte that the first escape or plain character stands for, and how long that is.
+fn unescape_first(escapes: [u8]) -> (u8, Size)? {
+  claim every byte: u8 {
+    if escapes.starts_with(escaped(byte)) {
+      result is some((found, size)) and found == byte and size == escaped(byte).size
+    }
+  }
+
+  match escapes {
+    ['\\', 'x', high, low, ..] => (u8(16 * (try high.to_digit(16)) + (try low.to_digit(16))), 4)
+    ['\\', 't', ..] => ('\t', 2)
+    ['\\', 'n', ..] => ('\n', 2)
+    ['\\', 'r', ..] => ('\r', 2)
+    ['\\', byte, ..] => (byte, 2)
+    [byte, ..] => (byte, 1)
+    [] => none
+  }
+}
+
+// Undoes `escape`. It accepts more than that writes, so the caller has to check the line.
+fn unescape(escapes: [u8]) -> List<u8>? {
+  claim every original: List<u8> {
+    if escapes == original.flat_map(byte => escaped(byte)) { result == original }
+  }
+
+  var text = List<u8>(), rest = escapes
+  while not rest.is_empty() {
+    invariant every original: List<u8> {
+      if escapes == original.flat_map(byte => escaped(byte)) {
+        text.is_prefix_of(original)
+          and rest == original[text.size..].flat_map(byte => escaped(byte))
+      }
+    }
+
+    (first, size) = try unescape_first(rest)
+    text.push(first)
+    rest = rest[size..]
+  }
+
+  text
+}
+
+fn token_line(vocabulary: Vocabulary, id: Int) -> Text {
   require byte_tokens <= id < vocabulary.size()
-  claim result == line_of(id, vocabulary.merges[id - byte_tokens], vocabulary.spellings[id])
+  claim result == line_for(vocabulary, id)
+
+  spelling = escape(vocabulary.spellings[id])
+  if id >= vocabulary.first_special() { return "{id} special \"{spelling}\"" }
 
   pair = vocabulary.merges[id - byte_tokens]
-  "{id} {pair.left} {pair.right} \"{escape(vocabulary.spellings[id])}\""
+  "{id} {pair.left} {pair.right} \"{spelling}\""
 }
 
 pub fn write(vocabulary: Vocabulary) -> Text {
@@ -95,7 +148,7 @@ pub fn write(vocabulary: Vocabulary) -> Text {
   for id in byte_tokens..vocabulary.size() {
     invariant text == joined(lines_of(vocabulary, id - byte_tokens))
 
-    text.add("{merge_line(vocabulary, id)}\n")
+    text.add("{token_line(vocabulary, id)}\n")
   }
 
   text
@@ -149,17 +202,63 @@ fn parse_pair(line: Str) -> Pair? {
   Pair { left: try Id.of(try left.parse_digits(10)), right: try Id.of(try right.parse_digits(10)) }
 }
 
+// Returns what follows "special " in a special token's line.
+fn special_part(line: [u8]) -> [u8]? { (try line.cut(' ').1).strip_prefix("special ") }
+
+fn parse_quoted(quoted: [u8]) -> List<u8>? {
+  unescape(try (try quoted.strip_prefix("\"")).strip_suffix("\""))
+}
+
+// Adds the token that's on the line with this number.
+fn add_line(edit vocabulary: Vocabulary, line: Str, number: Int) {
+  require vocabulary.size() < max_tokens
+  claim if succeeds {
+    vocabulary.size() == old vocabulary.size() + 1
+      and is_start_of(old vocabulary, vocabulary)
+      and line == line_for(vocabulary, old vocabulary.size())
+  }
+
+  claim every saved: Vocabulary {
+    if is_start_of(old vocabulary, saved)
+        and old vocabulary.size() < saved.size()
+        and line == line_for(saved, old vocabulary.size()) {
+      succeeds and is_start_of(vocabulary, saved)
+    }
+  }
+
+  id = vocabulary.size()
+  if special_part(line) is some(quoted) {
+    bad_special = InvalidLine { number, reason: "the id or the text of the special token is wrong" }
+    text = parse_quoted(quoted) else fail bad_special
+    vocabulary.add_special(text) catch e { fail InvalidLine { number, reason: e.message } }
+    if line != token_line(vocabulary, id) { fail bad_special }
+    return
+  }
+
+  pair = parse_pair(line) else fail InvalidLine { number, reason: "expected a merge" }
+  _ = vocabulary.add_merge(pair) catch e { fail InvalidLine { number, reason: e.message } }
+
+  // This also stops a short file from doubling a token's size until memory runs out.
+  if line != token_line(vocabulary, id) {
+    fail InvalidLine { number, reason: "the id or the bytes don't match the merge" }
+  }
+}
+
 pub fn parse(bytes: [u8]) -> Vocabulary {
   // What was saved is accepted, and reads back as the same vocabulary.
   claim every saved: Vocabulary {
     if bytes == written(saved) {
-      succeeds and result.merges == saved.merges and result.spellings == saved.spellings
+      succeeds
+        and result.merges == saved.merges
+        and result.specials.texts == saved.specials.texts
+        and result.spellings == saved.spellings
     }
   }
 
   // Nothing else is accepted: every line is the one that would be saved, and none is missing.
   claim if succeeds {
-    bytes.utf8_lossy().lines().map(line => line.bytes) == lines_of(result, result.merges.size)
+    bytes.utf8_lossy().lines().map(line => line.bytes)
+      == lines_of(result, result.size() - byte_tokens)
   }
 
   text = bytes.utf8_lossy()
@@ -174,16 +273,10 @@ pub fn parse(bytes: [u8]) -> Vocabulary {
 
   var vocabulary = Vocabulary.new()
   for index in 1..lines.size {
-    invariant vocabulary.merges.size == index - 1 and vocabulary.size() <= size
-    invariant every rank, pair in vocabulary.merges {
-      lines[rank + 1] == line_of(byte_tokens + rank, pair, vocabulary.spellings[byte_tokens + rank])
-    }
-
+    invariant vocabulary.size() == byte_tokens + index - 1 and vocabulary.size() <= size
+    invariant every done in 1..index { lines[done] == line_for(vocabulary, byte_tokens + done - 1) }
     invariant every saved: Vocabulary {
-      if bytes == written(saved) {
-        vocabulary.merges == saved.merges[..index - 1]
-          and vocabulary.spellings == saved.spellings[..vocabulary.size()]
-      }
+      if bytes == written(saved) { is_start_of(vocabulary, saved) }
     }
 
     number = index + 1
@@ -191,13 +284,7 @@ pub fn parse(bytes: [u8]) -> Vocabulary {
       fail InvalidLine { number, reason: "there are more tokens than the heading says" }
     }
 
-    pair = parse_pair(lines[index]) else fail InvalidLine { number, reason: "expected a merge" }
-    id = vocabulary.add_merge(pair) catch e { fail InvalidLine { number, reason: e.message } }
-
-    // This also stops a short file from doubling a token's size until memory runs out.
-    if lines[index] != merge_line(vocabulary, id) {
-      fail InvalidLine { number, reason: "the id or the bytes don't match the merge" }
-    }
+    add_line(edit vocabulary, lines[index], number)
   }
 
   if vocabulary.size() < size {

@@ -44,6 +44,56 @@ test "a bad file is refused at the line that's wrong" {
     == "4: there are more tokens than the heading says"
 }
 
+const with_specials = example.replace("260 tokens", "262 tokens")
+  + "260 special \"<|end|>\"\n261 special \" \\\"\\r\\n\\xc3\\xa9\"\n"
+
+test "special tokens follow the merges, escaped like other tokens" {
+  var vocabulary = parse(example)
+  vocabulary.add_special("<|end|>")
+  vocabulary.add_special(" \"\r\né")
+  expect write(vocabulary) == with_specials
+  expect parse(with_specials).specials.texts == vocabulary.specials.texts
+  expect parse(with_specials.replace("\n", "\r\n")).spellings == vocabulary.spellings
+}
+
+test "any special texts read back" (picks: List<(u8, u8)>, texts: Set<List<u8>>) {
+  var vocabulary = picked_vocabulary(picks)
+  for text in texts {
+    if not text.is_empty() { vocabulary.add_special(text) }
+  }
+
+  read_back = parse(write(vocabulary))
+  expect read_back.merges == vocabulary.merges
+  expect read_back.specials.texts == vocabulary.specials.texts
+}
+
+test "a bad special token is refused, and so is a merge after one" {
+  start = "bpe vocabulary of 258 tokens\n256 special \"<s>\"\n"
+  expect refusal(start + `257 special "</s>"`) == "accepted"
+  expect refusal(start) == "3: the file is cut short"
+  expect refusal(start + `257 special ""`) == "3: a special token can't be empty"
+  expect refusal(start + `257 special "<s>"`) == "3: a special token is repeated"
+  expect refusal(start + `257 97 98 "ab"`) == "3: a merge can't follow a special token"
+  expect refusal(start + "257 special \"a\"\n258 special \"b\"")
+    == "4: there are more tokens than the heading says"
+
+  for line in [
+    `258 special "a"`,
+    `257 special a`,
+    `257 special "`,
+    `257 special "a`,
+    `257 special "a" `,
+    `257 special "a"b"`,
+    `257 special "a\"`,
+    `257 special "\x61"`,
+    `257 special "\xg0"`,
+    `257 special "\q"`,
+    `257 special "é"`,
+  ] {
+    expect refusal(start + line) == "3: the id or the text of the special token is wrong"
+  }
+}
+
 test "a damaged file is never read as other merges" (position: u16, new_byte: u8?) {
   var damaged = copy example.bytes
   at = Int(position) % damaged.size

@@ -41,7 +41,7 @@ pub fn Specials.new() -> Specials {
 
 pub fn Specials.add(edit self, text: [u8]) {
   claim fails == (text.is_empty() or (old @texts).has(text))
-  claim if succeeds { @texts == old @texts + [text] }
+  claim @texts == if succeeds { old @texts + [text] } else { old @texts }
 
   if text.is_empty() { fail SpecialError.empty }
   if @known.has(text) { fail SpecialError.repeated }

@@ -1,4 +1,6 @@
-// The tokens: one for each byte, and then one for each merge, in order of rank.
+// The tokens: one for each byte, then one for each merge, in order of rank, and then one for each
+// special text.
+import ./specials { Specials }
 
 pub type Id = u32
 
@@ -14,10 +16,12 @@ pub data Pair { left: Id, right: Id }
 // a lower rank. `spellings[id]` is the bytes that a token stands for.
 pub type Vocabulary {
   pub readonly merges: List<Pair>,
+  pub readonly specials: Specials,
   pub readonly spellings: List<List<u8>>,
   ids: Map<Pair, Id>,
 }
-  claim @spellings.size == byte_tokens + @merges.size and @spellings.size <= max_tokens
+  claim @spellings.size == byte_tokens + @merges.size + @specials.texts.size
+  claim @spellings.size <= max_tokens
   // No pair is merged twice.
   claim every later in 0..@merges.size {
     every earlier in 0..later { @merges[earlier] != @merges[later] }
@@ -31,30 +35,43 @@ pub type Vocabulary {
   claim every rank, pair in @merges {
     @spellings[byte_tokens + rank] == @spellings[pair.left] + @spellings[pair.right]
   }
+  // The special tokens have the ids right after the last merge, in order.
+  claim every index, text in @specials.texts {
+    @spellings[byte_tokens + @merges.size + index] == text
+  }
   // `ids` is an index of `merges`.
   claim every rank, pair in @merges { @ids.get(pair) is some(id) and id == byte_tokens + rank }
   claim every pair, id in @ids {
-    byte_tokens <= id < @spellings.size and @merges[id - byte_tokens] == pair
+    byte_tokens <= id < byte_tokens + @merges.size and @merges[id - byte_tokens] == pair
   }
 
 pub table MergeError | message: LogLine {
   unknown_part       | "a part isn't an earlier token"
   repeated_pair      | "this pair is merged twice"
+  after_special      | "a merge can't follow a special token"
 }
 
 pub fn Vocabulary.new() -> Vocabulary {
-  claim result.merges.is_empty()
+  claim result.merges.is_empty() and result.specials.texts.is_empty()
 
-  Vocabulary { merges: [], spellings: List.filled_by(byte_tokens, byte => [u8(byte)]), ids: Map() }
+  Vocabulary {
+    merges: [],
+    specials: Specials.new(),
+    spellings: List.filled_by(byte_tokens, byte => [u8(byte)]),
+    ids: Map(),
+  }
 }
 
 pub fn Vocabulary.size(self) -> Size { @spellings.size }
+
+// The ids below this are those of the bytes and the merges.
+pub fn Vocabulary.first_special(self) -> Size { byte_tokens + @merges.size }
 
 // Returns the token that the pair is merged into, if it has a merge.
 pub fn Vocabulary.merged_id(self, pair: Pair) -> Id? {
   claim (result is not none) == @merges.has(pair)
   claim if result is some(id) {
-    byte_tokens <= id < @size() and @merges[id - byte_tokens] == pair
+    byte_tokens <= id < @first_special() and @merges[id - byte_tokens] == pair
   }
 
   @ids.get(pair)
@@ -63,10 +80,15 @@ pub fn Vocabulary.merged_id(self, pair: Pair) -> Id? {
 // Adds a merge that ranks after all the others, and returns the id of its token.
 pub fn Vocabulary.add_merge(edit self, pair: Pair) -> Id {
   require @size() < max_tokens
-  claim fails == (max(pair.left, pair.right) >= old @size() or (old @merges).has(pair))
+  claim fails
+    == (max(pair.left, pair.right) >= old @size()
+      or (old @merges).has(pair)
+      or old @specials.texts.size > 0)
+  claim @specials.texts == old @specials.texts
   claim if succeeds { @merges == old @merges + [pair] and result == old @size() }
   claim if fails { identical(self, old self) }
 
+  if not @specials.texts.is_empty() { fail MergeError.after_special }
   if max(pair.left, pair.right) >= @size() { fail MergeError.unknown_part }
   if @ids.has(pair) { fail MergeError.repeated_pair }
 
@@ -75,6 +97,19 @@ pub fn Vocabulary.add_merge(edit self, pair: Pair) -> Id {
   @merges.push(pair)
   @ids[pair] = id
   id
+}
+
+// Adds a special token after all the others.
+pub fn Vocabulary.add_special(edit self, text: [u8]) {
+  require @size() < max_tokens
+  claim fails == (text.is_empty() or (old @specials.texts).has(text))
+  claim @merges == old @merges
+  claim if succeeds {
+    @specials.texts == old @specials.texts + [text] and @spellings == old @spellings + [text]
+  }
+
+  @specials.add(text)
+  @spellings.push(text)
 }
 
 // The bytes that a sequence of ids stands for.

@@ -20,3 +20,13 @@ test "a merge is refused if it's a repeat or a part isn't an earlier token" {
   expect vocabulary.add_merge(Pair { left: 'a', right: 257 }) fails :unknown_part
   expect vocabulary.size() == 257
 }
+
+test "special tokens get the ids after the merges, and decode as their texts" {
+  var vocabulary = Vocabulary.new()
+  _ = vocabulary.add_merge(Pair { left: 'a', right: 'b' })
+  vocabulary.add_special("<s>")
+  vocabulary.add_special("ab")
+  expect vocabulary.first_special() == 257 and vocabulary.size() == 259
+  expect vocabulary.decode([257, 256, 258]) == "<s>abab".bytes
+  expect vocabulary.add_merge(Pair { left: 'b', right: 'a' }) fails :after_special
+}

@@ -7,15 +7,16 @@ spec fn has_number(line: [u8], index: Int, number: Int) -> Bool {
 }
 
 spec fn are_lines_of(lines: [[u8]], saved: Vocabulary) -> Bool {
-  lines.size == saved.merges.size + 1
+  lines.size == saved.size() - byte_tokens + 1
     and lines[0] == heading_of(saved.size())
-    and every index in 1..lines.size {
-      pair = saved.merges[index - 1]
-      id = byte_tokens + index - 1
-      lines[index] == line_of(id, pair, saved.spellings[id])
-        and has_number(lines[index], 1, pair.left)
-        and has_number(lines[index], 2, pair.right)
-    }
+    and every index in 1..lines.size { lines[index] == line_for(saved, byte_tokens + index - 1) }
+}
+
+// Whether a vocabulary has the first tokens of another.
+spec fn is_start_of(start: Vocabulary, whole: Vocabulary) -> Bool {
+  start.merges.is_prefix_of(whole.merges)
+    and start.spellings.is_prefix_of(whole.spellings)
+    and start.first_special() == min(start.size(), whole.first_special())
 }
 
 spec fn is_printable(line: [u8]) -> Bool {
@@ -62,6 +63,18 @@ proof fn line_has_pair(id: Int, pair: Pair, spelling: [u8]) {
   number_ends_at_space(id, from_left)
 }
 
+proof fn line_is_printable(saved: Vocabulary, id: Int) {
+  require byte_tokens <= id < saved.size()
+  claim is_printable(line_for(saved, id))
+
+  if id < saved.first_special() {
+    line_has_pair(id, saved.merges[id - byte_tokens], saved.spellings[id])
+  } else {
+    escapes_are_printable(saved.spellings[id])
+    number_ends_at_space(id, [])
+  }
+}
+
 proof fn lines_read_back(lines: [[u8]]) {
   require every line in lines { is_printable(line) }
   claim joined(lines).line_list() == lines
@@ -78,18 +91,9 @@ proof fn file_has_its_lines(saved: Vocabulary) {
   claim is_utf8(written(saved)) and not written(saved).starts_with("\u{feff}")
   claim are_lines_of(written(saved).line_list(), saved)
 
-  lines = lines_of(saved, saved.merges.size)
-  prove every index in 1..lines.size {
-    pair = saved.merges[index - 1]
-    is_printable(lines[index])
-      and has_number(lines[index], 1, pair.left)
-      and has_number(lines[index], 2, pair.right)
-  } by {
-    line_has_pair(
-      byte_tokens + index - 1,
-      saved.merges[index - 1],
-      saved.spellings[byte_tokens + index - 1],
-    )
+  lines = lines_of(saved, saved.size() - byte_tokens)
+  prove every index in 1..lines.size { is_printable(lines[index]) } by {
+    line_is_printable(saved, byte_tokens + index - 1)
   }
 
   lines_read_back(lines)
@@ -98,6 +102,6 @@ proof fn file_has_its_lines(saved: Vocabulary) {
 proof fn file_starts_with_heading(saved: Vocabulary) {
   claim written(saved).starts_with("bpe vocabulary of ")
 
-  lines = lines_of(saved, saved.merges.size)
+  lines = lines_of(saved, saved.size() - byte_tokens)
   prove lines == [lines[0]] + lines[1..]
 }

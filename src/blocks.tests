@@ -1,4 +1,5 @@
 import system { FakeDisk }
+import ./words
 
 with Fs, Disk, FileInfo, FileControl = FakeDisk.new()
 
@@ -7,9 +8,10 @@ test "a file has the same words in blocks as it has whole" {
   text = "\n".repeat(each(0..8)) + "ab  1. c".repeat(20_000) + "x".repeat(3 * block_size) + " end "
   io.save("text", text)
 
-  var blocks = Blocks.new(io.reader("text"), :word), found = List<List<u8>>(), count = 0
+  no_specials = Specials.new()
+  var blocks = Blocks.new(io.reader("text")), found = List<List<u8>>(), count = 0
   while not blocks.is_done {
-    block = blocks.next()
+    block = blocks.next(:piece(no_specials))
     for word in words.split(block) { found.push(word) }
     count += 1
   }

@@ -1,4 +1,4 @@
-import ./samples { Letter, picked_vocabulary, text_of, vocabulary_of }
+import ./samples { Letter, picked_specials, picked_vocabulary, text_of, vocabulary_of }
 import ./word_cache { MaxEntries }
 
 fn hits(text: Str, entries: MaxEntries, bytes: Size) -> Int {
@@ -52,4 +52,46 @@ test "any budget gives the ids of fresh tokenizing" (
     expect ids == words.split(text).flat_map(word => merging.tokenize(vocabulary, word))
     expect vocabulary.decode(ids) == text
   }
+}
+
+// Tries every special text at each byte in turn.
+fn slow_ids(vocabulary: Vocabulary, sought: [List<u8>], text: [u8]) -> List<Id> {
+  var ids = List<Id>(), start = 0, at = 0
+  while at <= text.size {
+    longest = sought
+      .filter(special => text[at..].starts_with(special))
+      .max_by(special => special.size)
+      .map(special => copy special)
+    if longest is none and at < text.size {
+      at += 1
+      continue
+    }
+
+    for word in words.split(text[start..at]) { ids.extend(merging.tokenize(vocabulary, word)) }
+    special = longest else break
+    ids.push(
+      Id(256 + vocabulary.merges.size + (sought.find(special) else panic("it's one of them")))
+    )
+    at += special.size
+    start = at
+  }
+
+  ids
+}
+
+test "special ids are where a plain version puts them, unless the encoder is plain" (
+  picks: List<(u8, u8)>,
+  special_picks: List<List<Letter>>,
+  letters: List<Letter>,
+  is_plain: Bool,
+) {
+  var vocabulary = picked_vocabulary(picks)
+  for special in picked_specials(special_picks).texts { vocabulary.add_special(special) }
+
+  text = text_of(letters)
+  var encoder = Encoder.new(vocabulary, Budget { entries: 9, bytes: 9000 }, is_plain)
+  ids = encoder.encode(text)
+  expect ids == slow_ids(vocabulary, if is_plain { [] } else { vocabulary.specials.texts }, text)
+  expect encoder.totals.found == ids.count(id => id >= 256 + vocabulary.merges.size)
+  expect vocabulary.decode(ids) == text
 }

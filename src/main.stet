@@ -35,9 +35,10 @@ data Train {
 
 data Encode {
   file: cli.File?,
-  merges: cli.File,                     // the file that train saved
-  format: Format = :text,               // an id on each line, or little-endian integers
-  out: cli.File?,                       // where to save the ids, in place of standard output
+  merges: cli.File,  // the file that train saved
+  format: Format = :text,  // an id on each line, or little-endian integers
+  out: cli.File?,  // where to save the ids, in place of standard output
+  plain: Bool,  // don't look for special texts, for input that you don't trust
   cache_entries: MaxEntries = 250_000,  // the most words to cache
   // the cache's budget, or 0 for no cache
   cache_memory: MemorySize = MemorySize { bytes: 64 << 20 },
@@ -195,12 +196,12 @@ fn encode(options: Encode) {
   vocabulary = read_vocabulary(options.merges, options.format, out)
   budget = Budget { entries: options.cache_entries, bytes: options.cache_memory.bytes }
 
-  var encoder = Encoder.new(vocabulary, budget)
+  var encoder = Encoder.new(vocabulary, budget, is_plain: options.plain)
   io.save_or_print(out, add => {
     _ = passes.encode(edit encoder, open_input(options.file, out), options.format, add)
   })
 
-  io.print_error(encoder.totals.report())
+  io.print_error(encoder.report())
 }
 
 fn decode(options: Decode) {

@@ -140,6 +140,48 @@ test "encode prints the ids, and reports the hit rate and the compression" with 
   })
 }
 
+test "the special text that starts first wins, then the longest, even inside a word"
+    with scenarios {
+  with_tool(() => {
+    write_file(
+      "merges",
+      merges.replace("259", "262")
+        + "259 special \"ab\"\n260 special \"abc\"\n261 special \"bcde\"\n",
+    )
+    expect run_command("encode -m merges", input: "low abcdelowablowbcdebcd") == CommandResult {
+      stdout: "257\n32\n260\n100\n101\n257\n259\n257\n261\n98\n99\n100\n",
+      stderr: "cache hit rate: 20.0% (1 of 5 words)\n"
+        + "compression: 2.00 bytes per token (24 bytes in 12 tokens)\n"
+        + "special tokens: 3 found, 0 added\n",
+    }
+  })
+}
+
+test "special ids count as tokens but not as words, and the last line always counts them"
+    with scenarios {
+  with_tool(() => {
+    expect run_command("encode -m special", input: "<|end|><|end|>") == CommandResult {
+      stdout: "259\n259\n",
+      stderr: "cache hit rate: 0.0% (0 of 0 words)\n"
+        + "compression: 7.00 bytes per token (14 bytes in 2 tokens)\n"
+        + "special tokens: 2 found, 0 added\n",
+    }
+
+    expect run_command("encode -m special")
+      == CommandResult { stderr: "the input is empty\nspecial tokens: 0 found, 0 added\n" }
+  })
+}
+
+test "--plain gives the ids of the merges alone" with scenarios {
+  with_tool(() => {
+    input = "low <|end|>. low"
+    alone = run_command("encode -m merges", input: input)
+    expect run_command("encode -m merges --plain", input: input) == alone
+    expect run_command("encode -m special --plain", input: input)
+      == CommandResult { ..alone, stderr: alone.stderr + "special tokens: 0 found, 0 added\n" }
+  })
+}
+
 test "the cache's options change the hit rate and not the ids" with scenarios {
   (option, hit_rate) = each(
     ("--cache-entries 2", "50.0%"),

@@ -34,10 +34,10 @@ pub spec fn tokenized(merges: [Pair], word: [u8]) -> [Id] {
   fully_merged(merges, word.map(byte => Id(byte)))
 }
 
-// A word's ids spell the word.
+// A word's ids spell the word, and none of them is special.
 pub proof fn nothing_is_lost(vocabulary: Vocabulary, word: [u8]) {
   claim spelled(vocabulary.spellings, tokenized(vocabulary.merges, word)) == word
-  claim every id in tokenized(vocabulary.merges, word) { id < vocabulary.size() }
+  claim every id in tokenized(vocabulary.merges, word) { id < vocabulary.first_special() }
 
   merging_keeps_spelling(vocabulary, word.map(byte => Id(byte)))
 }

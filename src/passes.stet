@@ -6,6 +6,7 @@ import io
 import ./blocks { Blocks, is_unread }
 import ./encoder { Encoder, encoded }
 import ./id_format { Format }
+import ./specials { Specials, pieces_of }
 import ./vocabulary { Id, Vocabulary, spelled }
 import ./word_counts { Corpus }
 import ./words { words_of }
@@ -20,28 +21,30 @@ fn emit(bytes: [u8], edit output: Output, add: fn([u8]) fails io.Error) {
 }
 
 // Returns the next block of a text.
-fn next_words(edit blocks: Blocks) -> List<u8> {
+fn next_pieces(edit blocks: Blocks, sought: Specials) -> List<u8> {
   spec name = (old blocks.input.name)
   spec start = (old blocks.input.position())
-  proved require blocks.reads(blocks.input.name, :word)
-  claim blocks.reads(name, :word)
+  proved require blocks.reads(blocks.input.name)
+  claim blocks.reads(name)
   claim every contents: List<u8> {
     end = blocks.input.position()
     if succeeds and io.holds(name, contents) and start <= contents.size {
       end <= contents.size
         and (not blocks.is_done or end == contents.size)
-        and words_of(contents[start..]) == words_of(result) + words_of(contents[end..])
+        and pieces_of(sought.texts, contents[start..])
+          == pieces_of(sought.texts, result) + pieces_of(sought.texts, contents[end..])
     }
   }
 
-  text = blocks.next()
+  text = blocks.next(:piece(sought))
   spec end = blocks.input.position()
   prove every contents: List<u8> {
     if io.holds(name, contents) and start <= contents.size {
-      words_of(contents[start..]) == words_of(text) + words_of(contents[end..])
+      pieces_of(sought.texts, contents[start..])
+        == pieces_of(sought.texts, text) + pieces_of(sought.texts, contents[end..])
     }
   } by {
-    words.cutting_keeps_words(contents[start..], text.size)
+    specials.cutting_keeps_pieces(sought.texts, contents[start..], text.size)
   }
 
   text
@@ -59,7 +62,7 @@ pub fn count_words(edit corpus: Corpus, take input: io.Reader) {
     }
   }
 
-  var blocks = Blocks.new(input, :word)
+  var blocks = Blocks.new(input)
   while not blocks.is_done {
     invariant every contents: List<u8> {
       at = blocks.input.position()
@@ -70,7 +73,7 @@ pub fn count_words(edit corpus: Corpus, take input: io.Reader) {
       }
     }
 
-    corpus.add(next_words(edit blocks))
+    corpus.add(next_pieces(edit blocks, Specials.new()))
   }
 }
 
@@ -84,27 +87,30 @@ pub fn encode(
   proved require is_unread(input)
   spec name = (old input.name)
   spec merges = (old encoder.vocabulary.merges)
+  spec sought = (old encoder.sought.texts)
   claim never uses files except [files.read, add]
-  claim identical(encoder.vocabulary, old encoder.vocabulary)
+  claim identical(encoder.vocabulary, old encoder.vocabulary) and encoder.sought.texts == sought
 
-  // A file gets the ids of its words, wherever its blocks end.
+  // A file gets the ids of its words and special texts, wherever its blocks end.
   claim every contents: List<u8> {
-    if succeeds and io.holds(name, contents) { result == format.written(encoded(merges, contents)) }
+    if succeeds and io.holds(name, contents) {
+      result == format.written(encoded(merges, sought, contents))
+    }
   }
 
-  var blocks = Blocks.new(input, :word), output: Output = proof_only([])
+  var blocks = Blocks.new(input), output: Output = proof_only([])
   while not blocks.is_done {
     invariant every contents: List<u8> {
       at = blocks.input.position()
       if io.holds(name, contents) {
         at <= contents.size
           and (not blocks.is_done or at == contents.size)
-          and output + format.written(encoded(merges, contents[at..]))
-            == format.written(encoded(merges, contents))
+          and output + format.written(encoded(merges, sought, contents[at..]))
+            == format.written(encoded(merges, sought, contents))
       }
     }
 
-    text = next_words(edit blocks)
+    text = next_pieces(edit blocks, encoder.sought)
     emit(format.write(encoder.encode(text)), edit output, add)
   }
 
@@ -155,10 +161,10 @@ pub fn decode(
     }
   }
 
-  var blocks = Blocks.new(input, :id(format)), output: Output = proof_only([])
+  var blocks = Blocks.new(input), output: Output = proof_only([])
   spec var count = 0
   while not blocks.is_done {
-    invariant blocks.reads(name, :id(format)) and count >= 0
+    invariant blocks.reads(name) and count >= 0
     invariant every contents: List<u8> {
       every ids: List<Id> {
         at = blocks.input.position()
@@ -173,7 +179,7 @@ pub fn decode(
     }
 
     spec start = blocks.input.position()
-    bytes = blocks.next()
+    bytes = blocks.next(:id(format))
     spec end = blocks.input.position()
     prove every contents: List<u8> {
       every ids: List<Id> {
@@ -199,12 +205,17 @@ pub fn decode(
 
 // The link between the claims above: what `encode` writes for any file is a file that `decode`
 // accepts, and turns back into the same bytes.
-pub proof fn round_trip(vocabulary: Vocabulary, format: Format, original: [u8]) {
-  require vocabulary.size() - 1 <= format.max_id
+pub proof fn round_trip(
+  vocabulary: Vocabulary,
+  sought: [List<u8>],
+  format: Format,
+  original: [u8],
+) {
+  require vocabulary.size() - 1 <= format.max_id, sought.is_prefix_of(vocabulary.specials.texts)
 
-  spec ids = encoded(vocabulary.merges, original)
+  spec ids = encoded(vocabulary.merges, sought, original)
   claim is_file_of(format.written(ids), ids, vocabulary, format)
   claim spelled(vocabulary.spellings, ids) == original
 
-  encoder.nothing_is_lost(vocabulary, original)
+  encoder.nothing_is_lost(vocabulary, sought, original)
 }

@@ -21,3 +21,18 @@ test "a file of several blocks gets the ids that it has whole, and comes back fr
   _ = decode(vocabulary, io.reader("ids"), format, bytes => decoded.extend(bytes))
   expect decoded == text.bytes
 }
+
+test "special texts are found wherever a block ends" {
+  long = "y" + "x".repeat(each(1, 70_000))
+  var vocabulary = vocabulary_of([('a', 'b'), (' ', 256)])
+  for special in ["<s>", "<s> a", "bb", long] { vocabulary.add_special(special) }
+
+  // The first block ends at each place in the phrase in turn.
+  text = "\n".repeat(each(0..16)) + "ab <s> ab<s> bbb".repeat(20_000) + long + long
+  io.save("text", text)
+
+  var encoder = Encoder.new(vocabulary, Budget { entries: 9, bytes: 9000 }), ids = List<u8>()
+  _ = encode(edit encoder, io.reader("text"), :u16, bytes => ids.extend(bytes))
+  expect encoder.totals.found == 3 * 20_000 + 2
+  expect ids == Format.u16.write(encoder.encode(text))
+}

@@ -57,7 +57,7 @@ pub spec fn occurs_at(text: [u8], special: [u8], at: Int) -> Bool {
 }
 
 // The index of the longest special text that starts at `at`, if any does.
-spec fn longest_at(specials: [List<u8>], text: [u8], at: Int) -> Int? {
+pub spec fn longest_at(specials: [List<u8>], text: [u8], at: Int) -> Int? {
   decreases specials.size
   claim if result is some(index) {
     0 <= index < specials.size and occurs_at(text, specials[index], at)
@@ -74,7 +74,7 @@ spec fn longest_at(specials: [List<u8>], text: [u8], at: Int) -> Int? {
 }
 
 // Where the first special text from `from` on starts, or else where the text ends.
-spec fn next_start(specials: [List<u8>], text: [u8], from: Int) -> Int {
+pub spec fn next_start(specials: [List<u8>], text: [u8], from: Int) -> Int {
   decreases text.size - from
   claim min(from, text.size) <= result <= text.size
   claim result == text.size or longest_at(specials, text, result) is not none

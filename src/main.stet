@@ -2,11 +2,13 @@
 import cli
 import io
 import settings
+import system
 import ./blocks { is_unread }
 import ./encoder { Encoder }
 import ./id_format { Format }
 import ./merges_file
 import ./passes
+import ./specials { SpecialError, Specials }
 import ./training { Ending, MaxTokenBytes }
 import ./vocabulary { TokenCount, UnknownId, Vocabulary, byte_tokens }
 import ./word_cache { Budget, MaxEntries }
@@ -28,8 +30,9 @@ type Command =
 
 data Train {
   files: List<cli.File>,
-  vocab_size: TokenCount,                // how many tokens to end with, including the 256 bytes
+  vocab_size: TokenCount,                // how many tokens to end with, with bytes and special ones
   max_token_bytes: MaxTokenBytes = 256,  // the most bytes that a learned token may have
+  specials: List<cli.AnyText>,           // a text that's always one token; may be given many times
   out: cli.File?,                        // where to save the merges, in place of standard output
 }
 
@@ -57,6 +60,7 @@ Train is cli.Cli {
   files as "FILE",
   vocab_size as "--vocab-size N",
   max_token_bytes as "--max-token-bytes N",
+  specials as "--special TEXT",
   out as "-o --out"
 }
 
@@ -139,9 +143,14 @@ fn open_input(file: cli.File?, out: Path?) -> io.Reader {
   io.reader_or_stdin(input)
 }
 
-fn read_corpus(inputs: [cli.File?], out: Path?) -> Corpus {
+fn typed_bytes(argument: cli.AnyText) -> List<u8> { system.raw_name_bytes(argument.text()) }
+
+fn read_corpus(inputs: [cli.File?], sought: Specials, out: Path?) -> Corpus {
   var corpus = Corpus.new()
-  for file in inputs { passes.count_words(edit corpus, open_input(file, out)) }
+  for file in inputs {
+    passes.count_words(edit corpus, open_input(file, out), sought)
+  }
+
   corpus
 }
 
@@ -154,18 +163,31 @@ fn train(options: Train) {
 
   out = choose_output(options.out, inputs)
 
+  var sought = Specials.new()
+  for text in options.specials { sought.add(typed_bytes(text)) }
+  special_count = sought.texts.size
+  size_before_specials = TokenCount.of(options.vocab_size - special_count) else fail Misuse {
+    reason: "--vocab-size must be at least {byte_tokens + special_count}, to have room for each --special",
+  }
+
   // The work is done inside the save, so that a bad --out is found before it and not after.
   var size = 0, ending = Ending.full
   io.save_or_print(out, add => {
-    corpus = read_corpus(inputs, out)
-    (vocabulary, why) = training.learn(corpus, options.vocab_size, options.max_token_bytes)
+    corpus = read_corpus(inputs, sought, out)
+    (learned, why) = training.learn(corpus, size_before_specials, options.max_token_bytes)
+    var vocabulary = learned
+    for text in sought.texts { vocabulary.add_special(text) }
     size = vocabulary.size()
     ending = why
     add(merges_file.write(vocabulary))
   })
 
-  merges = (size - byte_tokens).with_noun("merge", "merges")
-  io.print_error("vocabulary: {size.with_commas()} tokens, from {merges}")
+  var sources = (size - byte_tokens - special_count).with_noun("merge", "merges")
+  if special_count > 0 {
+    sources.add(" and {special_count.with_noun("special token", "special tokens")}")
+  }
+
+  io.print_error("vocabulary: {size.with_commas()} tokens, from {sources}")
   match ending {
     :full => {}
     :no_pairs => io.print_error("stopped early: the corpus has no more pairs to merge")
@@ -231,6 +253,7 @@ fn main() -> u8 {
       id_format.Damage(damage) => io.report(1, "bpe: {damage.message}")
       UnknownId(unknown) => io.report(1, "bpe: the vocabulary has no token {unknown.id}")
       Misuse(misuse) => cli.report(cli.invalid("bpe", misuse.reason))
+      SpecialError(error) => cli.report(cli.invalid("bpe", "--special: {error.message}"))
       PrintsToInput { is_stderr_too: true } => 2
       PrintsToInput(_) => cli.report(cli.invalid("bpe", "standard output is one of the inputs"))
     }

@@ -116,6 +116,60 @@ test "train blames the limit for stopping early only if a pair is left" with sce
   })
 }
 
+test "train learns nothing from a special text, and gives it the id after the merges"
+    with scenarios {
+  with_tool(() => {
+    expect run_command(
+      "train --vocab-size 260 --special '<|end|>'",
+      input: "low low<|end|> low lower<|end|>",
+    )
+      == CommandResult {
+        stdout: merges_with_end,
+        stderr: "vocabulary: 260 tokens, from 3 merges and 1 special token\n",
+      }
+  })
+}
+
+test "special tokens follow the last merge if training stops early, and may be of any length"
+    with scenarios {
+  with_tool(() => {
+    expect run_command(
+      "train --vocab-size 300 --max-token-bytes 2 --special '<s>' --special '<s>\n'",
+      input: "ab<s>\n\ncd<s>ef",
+    )
+      == CommandResult {
+        stdout: "bpe vocabulary of 261 tokens\n256 97 98 \"ab\"\n257 99 100 \"cd\"\n"
+          + "258 101 102 \"ef\"\n259 special \"<s>\"\n260 special \"<s>\\n\"\n",
+        stderr: "vocabulary: 261 tokens, from 3 merges and 2 special tokens\n{no_pairs}\n",
+      }
+  })
+}
+
+test "special tokens can take all the room, and can look like options" with scenarios {
+  with_tool(() => {
+    expect run_command("train corpus --vocab-size 258 --special -o --special --") == CommandResult {
+      stdout: "bpe vocabulary of 258 tokens\n256 special \"-o\"\n257 special \"--\"\n",
+      stderr: "vocabulary: 258 tokens, from 0 merges and 2 special tokens\n",
+    }
+  })
+}
+
+test "a special token that's empty, is repeated or has no room is a wrong command line"
+    with scenarios {
+  (options, message) = each(
+    ("300 --special ''", "--special: a special token can't be empty"),
+    ("300 --special a --special b --special a", "--special: a special token is repeated"),
+    ("256 --special a", "--vocab-size must be at least 257"),
+    ("257 --special a --special b", "--vocab-size must be at least 258"),
+  )
+
+  with_tool(() => {
+    run = run_command("train corpus -o old --vocab-size {options}")
+    expect run.exit_code == 2 and run.stderr.contains(message)
+    expect read_file("old") == "old\n"
+  })
+}
+
 test "merges that were saved with a longer token still give the same ids" with scenarios {
   with_tool(() => {
     write_file("merges", doubling_merges(9))

@@ -6,10 +6,9 @@ import io
 import ./blocks { Blocks, is_unread }
 import ./encoder { Encoder, encoded }
 import ./id_format { Format }
-import ./specials { Specials, pieces_of }
+import ./specials { Specials, pieces_of, words_between }
 import ./vocabulary { Id, Vocabulary, spelled }
 import ./word_counts { Corpus }
-import ./words { words_of }
 
 type Output = ProofOnly<List<u8>>
 
@@ -50,7 +49,7 @@ fn next_pieces(edit blocks: Blocks, sought: Specials) -> List<u8> {
   text
 }
 
-pub fn count_words(edit corpus: Corpus, take input: io.Reader) {
+pub fn count_words(edit corpus: Corpus, take input: io.Reader, sought: Specials) {
   proved require is_unread(input)
   spec name = (old input.name)
   claim never uses files except [files.read]
@@ -58,7 +57,7 @@ pub fn count_words(edit corpus: Corpus, take input: io.Reader) {
   // A file has the same words in blocks as it has whole.
   claim every contents: List<u8> {
     if succeeds and io.holds(name, contents) {
-      corpus.words == old corpus.words + words_of(contents)
+      corpus.words == old corpus.words + words_between(sought.texts, contents)
     }
   }
 
@@ -69,11 +68,12 @@ pub fn count_words(edit corpus: Corpus, take input: io.Reader) {
       if io.holds(name, contents) {
         at <= contents.size
           and (not blocks.is_done or at == contents.size)
-          and corpus.words + words_of(contents[at..]) == old corpus.words + words_of(contents)
+          and corpus.words + words_between(sought.texts, contents[at..])
+            == old corpus.words + words_between(sought.texts, contents)
       }
     }
 
-    corpus.add(next_pieces(edit blocks, Specials.new()))
+    corpus.add(next_pieces(edit blocks, sought), sought)
   }
 }
 

@@ -100,6 +100,18 @@ pub spec fn pieces_of(specials: [List<u8>], text: [u8]) -> [Piece] {
     + pieces_of(specials, text[start + specials[index].size..])
 }
 
+spec fn Piece.words(self) -> [[u8]] {
+  match self {
+    :word(word) => [word]
+    :special(_) => []
+  }
+}
+
+// A text's words, without its special texts.
+pub spec fn words_between(specials: [List<u8>], text: [u8]) -> [[u8]] {
+  pieces_of(specials, text).flat_map(piece => piece.words())
+}
+
 // Whether a text can be cut here without cutting a word or a special text that's found.
 pub spec fn can_cut(specials: [List<u8>], text: [u8], at: Int) -> Bool {
   decreases text.size

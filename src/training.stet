@@ -118,6 +118,8 @@ pub fn learn(
   spec learned = result.0
   spec ending = result.1
 
+  claim learned.specials.texts.is_empty()
+
   // No token is longer than the limit.
   claim every spelling in learned.spellings { spelling.size <= max_bytes }
 
@@ -137,7 +139,7 @@ pub fn learn(
 
   var vocabulary = Vocabulary.new(), index = PairIndex.new(corpus), queue = Heap<Candidate>()
   while vocabulary.size() < size {
-    invariant vocabulary.size() <= size
+    invariant vocabulary.size() <= size and vocabulary.specials.texts.is_empty()
     invariant every spelling in vocabulary.spellings { spelling.size <= max_bytes }
     invariant index.corpus == words and index.merges == vocabulary.merges
     invariant follows_rule(words, max_bytes, vocabulary.merges)

@@ -1,11 +1,12 @@
 import random
 import ./merging
-import ./samples { Letter, text_of }
+import ./samples { Letter, picked_specials, text_of }
+import ./specials { Specials }
 import ./words
 
 fn learn_from(texts: [[u8]], size: TokenCount, max_bytes: MaxTokenBytes) -> Vocabulary {
   var corpus = Corpus.new()
-  for text in texts { corpus.add(text) }
+  for text in texts { corpus.add(text, Specials.new()) }
   learn(corpus, size, max_bytes).0
 }
 
@@ -97,6 +98,24 @@ test "matches a plain version, in either order of the texts" (
       expect spelled_merges(learn_from(ordered.map(text => text[..]), size, max_bytes)) == expected
     }
   }
+}
+
+test "the text on each side of a special text is like a file of its own" (
+  picks: List<List<Letter>>,
+  letters: List<Letter>,
+) {
+  sought = picked_specials(picks)
+  text = text_of(letters)
+  var files = List<List<u8>>(), rest = text[..]
+  while sought.find(rest) is some(found) {
+    files.push(rest[..found.start])
+    rest = rest[found.end..]
+  }
+
+  files.push(rest)
+  var corpus = Corpus.new()
+  corpus.add(text, sought)
+  expect spelled_merges(learn(corpus, 256 + 20, 256).0) == plain_merges(files, 20, 256)
 }
 
 // Letters on both sides of 0x80, the lowest and highest bytes, and each other kind of word.

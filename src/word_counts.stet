@@ -1,4 +1,5 @@
 // The words to train on. Each different word is kept once, with the number of times that it occurs.
+import ./specials { Specials, words_between }
 import ./training_rule { frequency, occurrences, trained }
 import ./vocabulary { Pair }
 import ./words { split, words_of }
@@ -26,11 +27,28 @@ fn Corpus.add_word(edit self, word: [u8]) {
   @words = proof_only(@words + [word])
 }
 
-// Counts the words in a text, which must not end partway through one.
-pub fn Corpus.add(edit self, text: [u8]) {
+fn Corpus.add_words(edit self, text: [u8]) {
   claim @words == old @words + words_of(text)
 
   for word in split(text) { @add_word(word) }
+}
+
+// Counts a text's words and passes over its special texts. It must not end partway through either.
+pub fn Corpus.add(edit self, text: [u8], sought: Specials) {
+  claim @words == old @words + words_between(sought.texts, text)
+
+  var rest = text
+  loop {
+    invariant @words + words_between(sought.texts, rest)
+      == old @words + words_between(sought.texts, text)
+
+    proof specials.words_in_steps(sought.texts, rest)
+    found = sought.find(rest) else break
+    @add_words(rest[..found.start])
+    rest = rest[found.end..]
+  }
+
+  @add_words(rest)
 }
 
 pub type Counted = (List<u8>, Int)

@@ -150,3 +150,20 @@ proof fn sure_words_stay(
   prove words.can_cut(left[..start], cut)
   prove can_cut(specials, left, cut)
 }
+
+proof fn plain_pieces_are_words(text: [u8]) {
+  claim plain_pieces(text).flat_map(piece => piece.words()) == words_of(text)
+}
+
+pub proof fn words_in_steps(specials: [List<u8>], text: [u8]) {
+  spec start = next_start(specials, text, 0)
+  claim words_between(specials, text)
+    == if longest_at(specials, text, start) is some(index) {
+      words_of(text[..start]) + words_between(specials, text[start + specials[index].size..])
+    } else {
+      words_of(text)
+    }
+
+  plain_pieces_are_words(text)
+  plain_pieces_are_words(text[..start])
+}

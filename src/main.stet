@@ -17,15 +17,15 @@ import ./word_counts { Corpus }
 // A file is only ever written by a save that's all or nothing.
 claim never uses files except [files.read, io.save_or_print]
 
-// Every input that's opened was given to `choose_output`, which compares it with standard output.
-claim before open_input(file, _) {
+// Every input that's opened was given to `choose_output`, which compares it with the output.
+claim before open_input(file) {
   any choose_output(_, inputs) returned _ { inputs.has(file) }
 }
 
 // Learns byte-pair merges from a corpus, and tokenizes text with them.
 type Command =
   | train(Train)    // learn merges from the files, or from standard input
-  | encode(Encode)  // turn a file, or standard input, into token ids
+  | encode(Encode)  // turn the files, or standard input, into token ids
   | decode(Decode)  // turn token ids back into the original bytes
 
 data Train {
@@ -37,7 +37,7 @@ data Train {
 }
 
 data Encode {
-  file: cli.File?,
+  files: List<cli.File>,
   merges: cli.File,  // the file that train saved
   format: Format = :text,  // an id on each line, or little-endian integers
   out: cli.File?,  // where to save the ids, in place of standard output
@@ -65,7 +65,7 @@ Train is cli.Cli {
 }
 
 Encode is cli.Cli {
-  file as "FILE",
+  files as "FILE",
   merges as "-m --merges",
   format as "-f --format",
   out as "-o --out",
@@ -116,51 +116,55 @@ fn would_replace(out: Path, input: Path?) -> Bool {
     and is_input(output, input)
 }
 
-// Returns the file to save to, or none for standard output, unless printing would spoil an input.
+// Whether standard output is a regular file, and is this input.
+fn is_printed_to(input: Path?) -> Bool {
+  io.stat("/dev/stdout") is some(output) and output.kind is :file and is_input(output, input)
+}
+
+// Returns the file to save to, or none for standard output, unless that would spoil an input.
 fn choose_output(out: cli.File?, inputs: [cli.File?]) -> Path? {
-  if out is some(file) and file.text() is not ("/dev/stdout" | "/dev/fd/1") { return file.path() }
+  if out is some(file) and file.text() is not ("/dev/stdout" | "/dev/fd/1") {
+    // Some outputs are written as they're ready, so this can't wait until each input is opened.
+    if inputs.any(input => would_replace(file.path(), input?.path())) {
+      fail Misuse { reason: "--out is one of the inputs" }
+    }
+
+    return file.path()
+  }
 
   // An empty file has nothing to lose, and is what a second `train *.txt > merges.txt` finds.
   if io.stat("/dev/stdout") is some(output)
-      and output.kind is :file
       and output.size > 0
-      and inputs.any(input => is_input(output, input?.path())) {
+      and inputs.any(input => is_printed_to(input?.path())) {
     fail PrintsToInput { is_stderr_too: io.is_same_file("/dev/stdout", "/dev/stderr") }
   }
 
   none
 }
 
-// Opens a file, or standard input if there's none, unless it's the file that `out` will replace.
-fn open_input(file: cli.File?, out: Path?) -> io.Reader {
+// The files, or none for standard input if there aren't any.
+fn inputs_of(files: [cli.File]) -> List<cli.File?> {
+  if files.is_empty() { [none] } else { files.map(file => some(file)) }
+}
+
+// Opens a file, or standard input if there's none.
+fn open_input(file: cli.File?) -> io.Reader {
   claim if succeeds { is_unread(result) }
 
-  input = file?.path()
-  if out is some(path) and would_replace(path, input) {
-    fail Misuse { reason: "--out is one of the inputs" }
-  }
-
-  io.reader_or_stdin(input)
+  io.reader_or_stdin(file?.path())
 }
 
 fn typed_bytes(argument: cli.AnyText) -> List<u8> { system.raw_name_bytes(argument.text()) }
 
-fn read_corpus(inputs: [cli.File?], sought: Specials, out: Path?) -> Corpus {
+fn read_corpus(inputs: [cli.File?], sought: Specials) -> Corpus {
   var corpus = Corpus.new()
-  for file in inputs {
-    passes.count_words(edit corpus, open_input(file, out), sought)
-  }
+  for file in inputs { passes.count_words(edit corpus, open_input(file), sought) }
 
   corpus
 }
 
 fn train(options: Train) {
-  inputs: List<cli.File?> = if options.files.is_empty() {
-    [none]
-  } else {
-    options.files.map(file => some(file))
-  }
-
+  inputs = inputs_of(options.files)
   out = choose_output(options.out, inputs)
 
   var sought = Specials.new()
@@ -173,7 +177,7 @@ fn train(options: Train) {
   // The work is done inside the save, so that a bad --out is found before it and not after.
   var size = 0, ending = Ending.full
   io.save_or_print(out, add => {
-    corpus = read_corpus(inputs, sought, out)
+    corpus = read_corpus(inputs, sought)
     (learned, why) = training.learn(corpus, size_before_specials, options.max_token_bytes)
     var vocabulary = learned
     for text in sought.texts { vocabulary.add_special(text) }
@@ -198,10 +202,10 @@ fn train(options: Train) {
   }
 }
 
-fn read_vocabulary(merges: cli.File, format: Format, out: Path?) -> Vocabulary {
+fn read_vocabulary(merges: cli.File, format: Format) -> Vocabulary {
   claim if succeeds { result.size() - 1 <= format.max_id }
 
-  var input = open_input(merges, out)
+  var input = open_input(merges)
   _ = input.fill(merges_file.start_size)
   merges_file.check_start(input.buffered())
 
@@ -214,13 +218,20 @@ fn read_vocabulary(merges: cli.File, format: Format, out: Path?) -> Vocabulary {
 }
 
 fn encode(options: Encode) {
-  out = choose_output(options.out, [options.merges, options.file])
-  vocabulary = read_vocabulary(options.merges, options.format, out)
+  inputs = inputs_of(options.files)
+  out = choose_output(options.out, inputs + [some(options.merges)])
+  vocabulary = read_vocabulary(options.merges, options.format)
   budget = Budget { entries: options.cache_entries, bytes: options.cache_memory.bytes }
 
   var encoder = Encoder.new(vocabulary, budget, is_plain: options.plain)
   io.save_or_print(out, add => {
-    _ = passes.encode(edit encoder, open_input(options.file, out), options.format, add)
+    for file in inputs {
+      // An input that's printed to was empty at the start, so all that it has now is this run's
+      // ids.
+      if out is not none or not is_printed_to(file?.path()) {
+        _ = passes.encode(edit encoder, open_input(file), options.format, add)
+      }
+    }
   })
 
   io.print_error(encoder.report())
@@ -229,9 +240,9 @@ fn encode(options: Encode) {
 fn decode(options: Decode) {
   out = choose_output(options.out, [options.merges, options.file])
   format = options.format
-  vocabulary = read_vocabulary(options.merges, format, out)
+  vocabulary = read_vocabulary(options.merges, format)
   io.save_or_print(out, add => {
-    _ = passes.decode(vocabulary, open_input(options.file, out), format, add)
+    _ = passes.decode(vocabulary, open_input(options.file), format, add)
   })
 }
 

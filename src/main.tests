@@ -236,6 +236,21 @@ test "--plain gives the ids of the merges alone" with scenarios {
   })
 }
 
+test "encode's files share one cache and one report, and no word or special text spans two"
+    with scenarios {
+  with_tool(() => {
+    write_file("a", "low l")
+    write_file("b", "ow<|")
+    write_file("c", "end|>low")
+    expect run_command("encode a b c -m special", input: "unread") == CommandResult {
+      stdout: "257\n32\n108\n111\n119\n60\n124\n101\n110\n100\n124\n62\n257\n",
+      stderr: "cache hit rate: 14.3% (1 of 7 words)\n"
+        + "compression: 1.31 bytes per token (17 bytes in 13 tokens)\n"
+        + "special tokens: 0 found, 0 added\n",
+    }
+  })
+}
+
 test "the cache's options change the hit rate and not the ids" with scenarios {
   (option, hit_rate) = each(
     ("--cache-entries 2", "50.0%"),
@@ -306,8 +321,9 @@ test "merges that an editor has saved with a byte-order mark and CR LF are accep
 }
 
 test "a missing input leaves the old output alone" with scenarios {
+  command = each("train --vocab-size 259", "encode -m merges")
   with_tool(() => {
-    expect run_command("train corpus none --vocab-size 259 -o old")
+    expect run_command("{command} corpus none -o old")
       == CommandResult { exit_code: 1, stderr: "bpe: \"none\": no such file or folder\n" }
     expect read_file("old") == "old\n"
   })
@@ -326,6 +342,7 @@ test "a wrong command line exits with 2 and changes nothing" with scenarios {
       "encode corpus -m merges --cache-entries 0",
       "encode corpus -m merges --cache-memory lots",
       "encode corpus -m merges -o corpus",
+      "encode old corpus ids -m merges -o corpus",
       "encode corpus -m merges -o merges",
       "decode corpus -m merges -o corpus",
     ] {
@@ -350,6 +367,7 @@ table Run | arguments: Str {
   train   | "train corpus --vocab-size 259 -o old"
   retrain | "train corpus --vocab-size 257 -o merges"
   encode  | "encode corpus -m merges -o old"
+  several | "encode corpus ids -m merges -o old"
   decode  | "decode ids -m merges -o old"
 }
 

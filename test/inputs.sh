@@ -80,6 +80,17 @@ for command in 'train --vocab-size 259' 'encode -m merges' 'decode -m merges'; d
 done
 
 check_outputs "$bpe train --vocab-size 259 %s text in text"
+check_outputs "$bpe encode -m merges %s text in text"
+
+# The earlier files' ids aren't written to a later one, even by an -o that isn't saved whole.
+yes low | head -c 1000000 > long
+check 2 "$bpe encode -m merges long in -o /dev/fd/3 3>> in"
+check 0 ": > other; $bpe encode -m merges long other -o /dev/fd/3 3>> other;
+  test \$? = 2 && test ! -s other"
+
+# An empty input that's printed to stays empty as an input, so a run never encodes its own ids.
+check 0 "$bpe encode -m merges long in -o saved && $bpe encode -m merges long other in > other &&
+  cmp saved other"
 
 original=merges
 for command in encode decode; do

@@ -7,9 +7,15 @@ import ./words
 
 part proofs/encoder
 
-// What has been encoded so far. `hits` counts the words that were found in the cache, and `found`
-// counts the special texts in the input.
-pub data Totals { bytes: Int = 0, tokens: Int = 0, words: Int = 0, hits: Int = 0, found: Int = 0 }
+// What has been encoded so far.
+pub data Totals {
+  bytes: Int = 0,
+  tokens: Int = 0,
+  words: Int = 0,
+  hits: Int = 0,   // words that were in the cache
+  found: Int = 0,  // special texts that were in the input
+  added: Int = 0,  // special ids that were put after a file
+}
 
 // The hit rate and the compression. Empty input has neither.
 fn Totals.rates(self) -> Text {
@@ -148,8 +154,14 @@ pub fn Encoder.encode(edit self, text: [u8]) -> List<Id> {
   ids
 }
 
+// Counts a special id that's been put after a file.
+pub fn Encoder.count_added(edit self) {
+  @totals.tokens += 1
+  @totals.added += 1
+}
+
 pub fn Encoder.report(self) -> Text {
   if @vocabulary.specials.texts.is_empty() { return @totals.rates() }
 
-  "{@totals.rates()}\nspecial tokens: {@totals.found.with_commas()} found, 0 added"
+  "{@totals.rates()}\nspecial tokens: {@totals.found.with_commas()} found, {@totals.added.with_commas()} added"
 }

@@ -10,7 +10,7 @@ import ./merges_file
 import ./passes
 import ./specials { SpecialError, Specials }
 import ./training { Ending, MaxTokenBytes }
-import ./vocabulary { TokenCount, UnknownId, Vocabulary, byte_tokens }
+import ./vocabulary { Id, TokenCount, UnknownId, Vocabulary, byte_tokens }
 import ./word_cache { Budget, MaxEntries }
 import ./word_counts { Corpus }
 
@@ -41,6 +41,7 @@ data Encode {
   merges: cli.File,  // the file that train saved
   format: Format = :text,  // an id on each line, or little-endian integers
   out: cli.File?,  // where to save the ids, in place of standard output
+  end_with: cli.AnyText?,  // the special token to add after each file
   plain: Bool,  // don't look for special texts, for input that you don't trust
   cache_entries: MaxEntries = 250_000,  // the most words to cache
   // the cache's budget, or 0 for no cache
@@ -69,6 +70,7 @@ Encode is cli.Cli {
   merges as "-m --merges",
   format as "-f --format",
   out as "-o --out",
+  end_with as "--end-with TEXT",
   cache_memory as "--cache-memory SIZE"
 }
 
@@ -217,10 +219,17 @@ fn read_vocabulary(merges: cli.File, format: Format) -> Vocabulary {
   vocabulary
 }
 
+fn ending_id(vocabulary: Vocabulary, end_with: cli.AnyText?) -> Id? {
+  text = typed_bytes(try end_with)
+  vocabulary.special_id(text)
+    else fail Misuse { reason: "--end-with isn't a special token of the merges" }
+}
+
 fn encode(options: Encode) {
   inputs = inputs_of(options.files)
   out = choose_output(options.out, inputs + [some(options.merges)])
   vocabulary = read_vocabulary(options.merges, options.format)
+  ending = ending_id(vocabulary, options.end_with)
   budget = Budget { entries: options.cache_entries, bytes: options.cache_memory.bytes }
 
   var encoder = Encoder.new(vocabulary, budget, is_plain: options.plain)
@@ -231,6 +240,8 @@ fn encode(options: Encode) {
       if out is not none or not is_printed_to(file?.path()) {
         _ = passes.encode(edit encoder, open_input(file), options.format, add)
       }
+
+      if ending is some(id) { _ = passes.end_file(edit encoder, id, options.format, add) }
     }
   })
 

@@ -251,6 +251,49 @@ test "encode's files share one cache and one report, and no word or special text
   })
 }
 
+test "--end-with adds an id after each file, even if it's empty or already ends that way"
+    with scenarios {
+  with_tool(() => {
+    write_file("a", "low l")
+    write_file("b", "ow<|end|>")
+    write_file("c", "")
+    expect run_command("encode a b c -m special --end-with '<|end|>'") == CommandResult {
+      stdout: "257\n32\n108\n259\n111\n119\n259\n259\n259\n",
+      stderr: "cache hit rate: 0.0% (0 of 3 words)\n"
+        + "compression: 1.56 bytes per token (14 bytes in 9 tokens)\n"
+        + "special tokens: 1 found, 3 added\n",
+    }
+
+    expect run_command("encode -m special --end-with '<|end|>'") == CommandResult {
+      stdout: "259\n",
+      stderr: "the input is empty\nspecial tokens: 0 found, 1 added\n",
+    }
+  })
+}
+
+test "--end-with adds its id with --plain too" with scenarios {
+  with_tool(() => {
+    run = run_command("encode -m special --plain --end-with '<|end|>'", input: "low<|end|>")
+    expect run.exit_code == 0 and run.stdout == "257\n60\n124\n101\n110\n100\n124\n62\n259\n"
+    expect run.stderr.ends_with("\nspecial tokens: 0 found, 1 added\n")
+  })
+}
+
+test "--end-with has to be a special token of the merges, or nothing is written" with scenarios {
+  options = each(
+    "-m special --end-with low",
+    "-m special --end-with '<|end'",
+    "-m special --end-with ''",
+    "-m merges --end-with '<|end|>'",
+  )
+
+  with_tool(() => {
+    run = run_command("encode {options} {each("", "-o old")}", input: "low")
+    expect run.exit_code == 2 and run.stdout == "" and run.stderr.contains("--end-with")
+    expect read_file("old") == "old\n"
+  })
+}
+
 test "the cache's options change the hit rate and not the ids" with scenarios {
   (option, hit_rate) = each(
     ("--cache-entries 2", "50.0%"),
@@ -278,6 +321,27 @@ test "any bytes come back from their ids, in each format" (
     expect run_command("encode in -m learned -f {format.name} -o ids").exit_code == 0
     expect run_command("decode ids -m learned -f {format.name} -o out") == CommandResult {}
     expect read_file_bytes("out") == input
+  })
+}
+
+test "any files come back from their ids, with just the end after each" (
+  first: List<Letter>,
+  second: List<Letter>,
+  bytes: List<u8>,
+  is_plain: Bool,
+  format: Format,
+) with scenarios {
+  files = [text_of(first), bytes, text_of(second)]
+  with_tool(() => {
+    for index, file in files { write_file("f{index}", file) }
+    specials = "--special ab --special 'ab ' --special ' b'"
+    expect run_command("train f0 f1 f2 --vocab-size 270 {specials} -o learned").exit_code == 0
+
+    options = "-m learned -f {format.name}"
+    plain = if is_plain { "--plain" } else { "" }
+    expect run_command("encode f0 f1 f2 {options} {plain} --end-with ' b' -o ids").exit_code == 0
+    expect run_command("decode ids {options} -o out") == CommandResult {}
+    expect read_file_bytes("out") == files.flat_map(file => concat([file, " b"]))
   })
 }
 
@@ -367,7 +431,7 @@ table Run | arguments: Str {
   train   | "train corpus --vocab-size 259 -o old"
   retrain | "train corpus --vocab-size 257 -o merges"
   encode  | "encode corpus -m merges -o old"
-  several | "encode corpus ids -m merges -o old"
+  several | "encode corpus ids -m special --end-with '<|end|>' -o old"
   decode  | "decode ids -m merges -o old"
 }
 

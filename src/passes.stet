@@ -117,6 +117,25 @@ pub fn encode(
   output
 }
 
+// Writes the special id that goes after a file.
+pub fn end_file(
+  edit encoder: Encoder,
+  id: Id,
+  format: Format,
+  add: fn([u8]) fails io.Error,
+) -> Output {
+  require id <= format.max_id
+  claim never uses files except [add]
+  claim identical(encoder.vocabulary, old encoder.vocabulary)
+    and identical(encoder.sought, old encoder.sought)
+  claim if succeeds { result == format.written([id]) }
+
+  var output: Output = proof_only([])
+  emit(format.write([id]), edit output, add)
+  encoder.count_added()
+  output
+}
+
 // A few ids at a time, since a whole block of long tokens could spell gigabytes.
 fn emit_decoded(
   vocabulary: Vocabulary,
@@ -203,19 +222,32 @@ pub fn decode(
   output
 }
 
-// The link between the claims above: what `encode` writes for any file is a file that `decode`
-// accepts, and turns back into the same bytes.
+// The link between the claims above: what `encode` writes for any files, with the ids `ending`
+// after each, is a file that `decode` accepts. It gives back each file's bytes in turn, with just
+// the text of `ending` after each.
 pub proof fn round_trip(
   vocabulary: Vocabulary,
   sought: [List<u8>],
   format: Format,
-  original: [u8],
+  originals: [List<u8>],
+  ending: [Id],
 ) {
   require vocabulary.size() - 1 <= format.max_id, sought.is_prefix_of(vocabulary.specials.texts)
+  require every id in ending { id < vocabulary.size() }
 
-  spec ids = encoded(vocabulary.merges, sought, original)
-  claim is_file_of(format.written(ids), ids, vocabulary, format)
-  claim spelled(vocabulary.spellings, ids) == original
+  spec ids = originals.flat_map(file => encoded(vocabulary.merges, sought, file) + ending)
+  spec output = originals.flat_map(
+    file => format.written(encoded(vocabulary.merges, sought, file)) + format.written(ending)
+  )
+  claim is_file_of(output, ids, vocabulary, format)
+  claim spelled(vocabulary.spellings, ids)
+    == originals.flat_map(file => file + spelled(vocabulary.spellings, ending))
 
-  encoder.nothing_is_lost(vocabulary, sought, original)
+  decreases originals.size
+
+  if originals.size > 0 {
+    prove originals == [originals[0]] + originals[1..]
+    encoder.nothing_is_lost(vocabulary, sought, originals[0])
+    round_trip(vocabulary, sought, format, originals[1..], ending)
+  }
 }

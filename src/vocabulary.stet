@@ -112,6 +112,15 @@ pub fn Vocabulary.add_special(edit self, text: [u8]) {
   @spellings.push(text)
 }
 
+// Returns the special token that has this text, if there is one.
+pub fn Vocabulary.special_id(self, text: [u8]) -> Id? {
+  claim (result is not none) == @specials.texts.has(text)
+  claim if result is some(id) { @first_special() <= id < @size() and @spellings[id] == text }
+
+  index = try @specials.texts.find_where(special => special == text)
+  Id(@first_special() + index)
+}
+
 // The bytes that a sequence of ids stands for.
 pub spec fn spelled(spellings: [List<u8>], ids: [Id]) -> [u8] {
   ids.flat_map(id => spellings.get(id) else [])

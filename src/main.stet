@@ -52,6 +52,7 @@ data Decode {
   file: cli.File?,
   merges: cli.File,        // the file that the ids were encoded with
   format: Format = :text,  // the format that they were encoded in
+  skip_special: Bool,      // leave out the text of special tokens
   out: cli.File?,          // where to save the bytes, in place of standard output
 }
 
@@ -253,7 +254,7 @@ fn decode(options: Decode) {
   format = options.format
   vocabulary = read_vocabulary(options.merges, format)
   io.save_or_print(out, add => {
-    _ = passes.decode(vocabulary, open_input(options.file), format, add)
+    _ = passes.decode(vocabulary, open_input(options.file), format, options.skip_special, add)
   })
 }
 

@@ -352,6 +352,16 @@ test "decode gives a special token's text" with scenarios {
   })
 }
 
+test "--skip-special leaves out special ids, and nothing else" with scenarios {
+  with_tool(() => {
+    command = "decode -m special --skip-special"
+    expect run_command(command, input: "257 259 60 124 101 110 100 124 62 258 259")
+      == CommandResult { stdout: "low<|end|> low" }
+    expect run_command(command, input: "259 260")
+      == CommandResult { exit_code: 1, stderr: "bpe: the vocabulary has no token 260\n" }
+  })
+}
+
 test "decode refuses damaged ids, and leaves the old output alone" with scenarios {
   (format, input, message) = each(
     ("text", "257 259", "the vocabulary has no token 259"),

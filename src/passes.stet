@@ -161,10 +161,16 @@ spec fn is_file_of(contents: [u8], ids: [Id], vocabulary: Vocabulary, format: Fo
     and every id in ids { id < vocabulary.size() }
 }
 
+// The bytes that decoding gives for these ids.
+spec fn decoded(vocabulary: Vocabulary, ids: [Id], skips_specials: Bool) -> [u8] {
+  spelled(vocabulary.spellings, if skips_specials { vocabulary.ordinary(ids) } else { ids })
+}
+
 pub fn decode(
   vocabulary: Vocabulary,
   take input: io.Reader,
   format: Format,
+  skips_specials: Bool,
   add: fn([u8]) fails io.Error,
 ) -> Output {
   proved require is_unread(input)
@@ -175,7 +181,7 @@ pub fn decode(
   claim every contents: List<u8> {
     every ids: List<Id> {
       if io.holds(name, contents) and is_file_of(contents, ids, vocabulary, format) {
-        fails io.Error or (succeeds and result == spelled(vocabulary.spellings, ids))
+        fails io.Error or (succeeds and result == decoded(vocabulary, ids, skips_specials))
       }
     }
   }
@@ -192,7 +198,7 @@ pub fn decode(
             and count <= ids.size
             and (not blocks.is_done or count == ids.size)
             and contents[at..] == format.written(ids[count..])
-            and output == spelled(vocabulary.spellings, ids[..count])
+            and output == decoded(vocabulary, ids[..count], skips_specials)
         }
       }
     }
@@ -214,9 +220,10 @@ pub fn decode(
       id_format.cutting_keeps_ids(format, ids[count..], bytes.size)
     }
 
-    block_ids = format.read(bytes)
-    emit_decoded(vocabulary, block_ids, edit output, add)
+    var block_ids = format.read(bytes)
     spec count += block_ids.size
+    if skips_specials { vocabulary.drop_specials(edit block_ids) }
+    emit_decoded(vocabulary, block_ids, edit output, add)
   }
 
   output
@@ -240,7 +247,7 @@ pub proof fn round_trip(
     file => format.written(encoded(vocabulary.merges, sought, file)) + format.written(ending)
   )
   claim is_file_of(output, ids, vocabulary, format)
-  claim spelled(vocabulary.spellings, ids)
+  claim decoded(vocabulary, ids, skips_specials: false)
     == originals.flat_map(file => file + spelled(vocabulary.spellings, ending))
 
   decreases originals.size

@@ -17,9 +17,15 @@ test "a file of several blocks gets the ids that it has whole, and comes back fr
   expect ids == format.write(encoder.encode(text))
 
   io.save("ids", ids)
-  var decoded = List<u8>()
-  _ = decode(vocabulary, io.reader("ids"), format, bytes => decoded.extend(bytes))
-  expect decoded == text.bytes
+  var restored = List<u8>()
+  _ = decode(
+    vocabulary,
+    io.reader("ids"),
+    format,
+    skips_specials: false,
+    bytes => restored.extend(bytes),
+  )
+  expect restored == text.bytes
 }
 
 test "special texts are found wherever a block ends" {

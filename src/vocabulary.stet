@@ -121,6 +121,17 @@ pub fn Vocabulary.special_id(self, text: [u8]) -> Id? {
   Id(@first_special() + index)
 }
 
+// The ids that aren't special. Those that the vocabulary lacks are kept, for `decode` to refuse.
+pub spec fn Vocabulary.ordinary(self, ids: [Id]) -> [Id] {
+  ids.filter(id => id < byte_tokens + @merges.size or id >= @size())
+}
+
+pub fn Vocabulary.drop_specials(self, edit ids: List<Id>) {
+  claim ids == @ordinary(old ids)
+
+  ids.retain(id => id < @first_special() or id >= @size())
+}
+
 // The bytes that a sequence of ids stands for.
 pub spec fn spelled(spellings: [List<u8>], ids: [Id]) -> [u8] {
   ids.flat_map(id => spellings.get(id) else [])

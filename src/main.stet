@@ -30,9 +30,9 @@ type Command =
 
 data Train {
   files: List<cli.File>,
-  vocab_size: TokenCount,                // how many tokens to end with, with bytes and special ones
+  vocab_size: TokenCount,                // how many tokens in all, including the 256 bytes
   max_token_bytes: MaxTokenBytes = 256,  // the most bytes that a learned token may have
-  specials: List<cli.AnyText>,           // a text that's always one token; may be given many times
+  specials: List<cli.AnyText>,           // a text that's always one token
   out: cli.File?,                        // where to save the merges, in place of standard output
 }
 

@@ -12,6 +12,8 @@ pub type Specials {
   known: Set<List<u8>>,
   // For each byte, the indexes of the texts that start with it.
   starting_with: List<List<Size>>,
+  // For each two bytes, whether a text could start there. So "<|1|>" isn't tried at "<p>".
+  could_start: List<Bool>,
 }
   // None is empty or repeated.
   claim every text in @texts { text.size > 0 }
@@ -27,6 +29,12 @@ pub type Specials {
   claim every indexes in @starting_with {
     every index in indexes { index < @texts.size }
   }
+  claim @could_start.size == 256 * 256
+  claim every text in @texts {
+    every key in 256 * text[0]..256 * text[0] + 256 {
+      @could_start[key] or (text.size > 1 and key != 256 * text[0] + text[1])
+    }
+  }
 
 pub table SpecialError | message: LogLine {
   empty                | "a special token can't be empty"
@@ -36,7 +44,12 @@ pub table SpecialError | message: LogLine {
 pub fn Specials.new() -> Specials {
   claim result.texts.is_empty()
 
-  Specials { texts: [], known: Set(), starting_with: List.filled(256, List<Size>()) }
+  Specials {
+    texts: [],
+    known: Set(),
+    starting_with: List.filled(256, List<Size>()),
+    could_start: List.filled(256 * 256, false),
+  }
 }
 
 pub fn Specials.add(edit self, text: [u8]) {
@@ -45,6 +58,13 @@ pub fn Specials.add(edit self, text: [u8]) {
 
   if text.is_empty() { fail SpecialError.empty }
   if @known.has(text) { fail SpecialError.repeated }
+
+  row = 256 * Int(text[0])
+  if text.size == 1 {
+    @could_start[row..row + 256].fill(true)
+  } else {
+    @could_start[row + text[1]] = true
+  }
 
   @max_size = max(@max_size, text.size)
   @known.add(text)
@@ -196,6 +216,7 @@ pub fn Specials.find(self, text: [u8]) -> Found? {
   if @texts.is_empty() { return none }
 
   for at in 0..text.size {
+    if at + 1 < text.size and not @could_start[256 * Int(text[at]) + text[at + 1]] { continue }
     if @longest_at(text, at) is some(index) {
       return Found { index, start: at, end: at + @texts[index].size }
     }

@@ -203,9 +203,36 @@ fn parse_pair(line: Str) -> Pair? {
 }
 
 // Returns what follows "special " in a special token's line.
-fn special_part(line: [u8]) -> [u8]? { (try line.cut(' ').1).strip_prefix("special ") }
+fn special_part(line: [u8]) -> [u8]? {
+  claim every saved: Vocabulary {
+    every id in byte_tokens..saved.size() {
+      if line == line_for(saved, id) {
+        if result is some(quoted) {
+          id >= saved.first_special() and quoted == quoted_of(saved.spellings[id])
+        } else {
+          id < saved.first_special()
+        }
+      }
+    }
+  }
+
+  (_, rest) = line.cut(' ')
+  prove every saved: Vocabulary {
+    every id in byte_tokens..saved.size() {
+      if line == line_for(saved, id) { rest is some(after) and is_rest_of(after, saved, id) }
+    }
+  } by {
+    line_starts_with_id(saved, id)
+  }
+
+  (try rest).strip_prefix("special ")
+}
 
 fn parse_quoted(quoted: [u8]) -> List<u8>? {
+  claim every text: List<u8> {
+    if quoted == quoted_of(text) { result == text }
+  }
+
   unescape(try (try quoted.strip_prefix("\"")).strip_suffix("\""))
 }
 
@@ -227,6 +254,15 @@ fn add_line(edit vocabulary: Vocabulary, line: Str, number: Int) {
   }
 
   id = vocabulary.size()
+  prove every saved: Vocabulary {
+    if id < saved.first_special() and line == line_for(saved, id) {
+      pair = saved.merges[id - byte_tokens]
+      has_number(line, 1, pair.left) and has_number(line, 2, pair.right)
+    }
+  } by {
+    line_has_pair(id, saved.merges[id - byte_tokens], saved.spellings[id])
+  }
+
   if special_part(line) is some(quoted) {
     bad_special = InvalidLine { number, reason: "the id or the text of the special token is wrong" }
     text = parse_quoted(quoted) else fail bad_special

@@ -256,5 +256,10 @@ pub proof fn round_trip(
     prove originals == [originals[0]] + originals[1..]
     encoder.nothing_is_lost(vocabulary, sought, originals[0])
     round_trip(vocabulary, sought, format, originals[1..], ending)
+    first = encoded(vocabulary.merges, sought, originals[0])
+    later = originals[1..].flat_map(file => encoded(vocabulary.merges, sought, file) + ending)
+    prove ids == first + ending + later
+    prove spelled(vocabulary.spellings, ids)
+      == originals[0] + spelled(vocabulary.spellings, ending) + spelled(vocabulary.spellings, later)
   }
 }

@@ -132,6 +132,28 @@ pub spec fn words_between(specials: [List<u8>], text: [u8]) -> [[u8]] {
   pieces_of(specials, text).flat_map(piece => piece.words())
 }
 
+spec fn has_none(specials: [List<u8>], text: [u8]) -> Bool {
+  every special in specials {
+    every at in 0..text.size { not occurs_at(text, special, at) }
+  }
+}
+
+// No special text is missed, so none is ever part of a word that's learned from or tokenized.
+pub proof fn no_word_has_a_special(specials: [List<u8>], text: [u8]) {
+  claim every word in words_between(specials, text) { has_none(specials, word) }
+  decreases text.size
+
+  start = next_start(specials, text, 0)
+  words_in_steps(specials, text)
+  none_before_first(specials, text)
+  words_have_none(specials, text[..start])
+  if longest_at(specials, text, start) is some(index) {
+    no_word_has_a_special(specials, text[start + specials[index].size..])
+  } else {
+    prove text[..start] == text
+  }
+}
+
 // Whether a text can be cut here without cutting a word or a special text that's found.
 pub spec fn can_cut(specials: [List<u8>], text: [u8], at: Int) -> Bool {
   decreases text.size

@@ -135,7 +135,7 @@ pub proof fn training_is_deterministic(
 
 // A vocabulary spells its tokens as the rule does.
 pub proof fn spelling_agrees(vocabulary: Vocabulary, id: Id) {
-  require id < vocabulary.size()
+  require id < vocabulary.first_special()
   claim vocabulary.spellings[id] == bytes_of(vocabulary.merges, id)
 
   spelling_agrees_so_far(vocabulary, vocabulary.merges.size, id)

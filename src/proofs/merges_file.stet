@@ -19,6 +19,25 @@ spec fn is_start_of(start: Vocabulary, whole: Vocabulary) -> Bool {
     and start.first_special() == min(start.size(), whole.first_special())
 }
 
+spec fn quoted_of(text: [u8]) -> [u8] { "\"" + text.flat_map(byte => escaped(byte)) + "\"" }
+
+// Whether this is what follows the id in a token's line, as far as telling its kind goes.
+spec fn is_rest_of(rest: [u8], saved: Vocabulary, id: Int) -> Bool {
+  require byte_tokens <= id < saved.size()
+
+  if id < saved.first_special() { return rest.size > 0 and rest[0].is_digit() }
+  rest == "special " + quoted_of(saved.spellings[id])
+}
+
+proof fn line_starts_with_id(saved: Vocabulary, id: Int) {
+  require byte_tokens <= id < saved.size()
+
+  spec line = line_for(saved, id)
+  spec size = signed_decimal(id).size
+  claim size < line.size and line[size] == ' ' and every at in 0..size { line[at] != ' ' }
+  claim is_rest_of(line[size + 1..], saved, id)
+}
+
 spec fn is_printable(line: [u8]) -> Bool {
   every byte in line { ' ' <= byte <= '~' }
 }

@@ -49,12 +49,12 @@ proof fn merge_keeps_spelling(spellings: [List<u8>], tokens: [Id], index: Int, i
 }
 
 proof fn merging_keeps_spelling(vocabulary: Vocabulary, tokens: [Id]) {
-  require every id in tokens { id < vocabulary.size() }
+  require every id in tokens { id < vocabulary.first_special() }
 
   spec merges = vocabulary.merges
   claim spelled(vocabulary.spellings, fully_merged(merges, tokens))
     == spelled(vocabulary.spellings, tokens)
-  claim every id in fully_merged(merges, tokens) { id < vocabulary.size() }
+  claim every id in fully_merged(merges, tokens) { id < vocabulary.first_special() }
 
   decreases tokens.size
 

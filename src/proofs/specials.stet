@@ -167,3 +167,34 @@ pub proof fn words_in_steps(specials: [List<u8>], text: [u8]) {
   plain_pieces_are_words(text)
   plain_pieces_are_words(text[..start])
 }
+
+proof fn none_before_first(specials: [List<u8>], text: [u8]) {
+  spec start = next_start(specials, text, 0)
+  claim has_none(specials, text[..start])
+
+  prove every at in 0..start { longest_at(specials, text[..start], at) is none } by {
+    longest_is_kept(specials, text, start, at)
+  }
+}
+
+proof fn parts_have_none(specials: [List<u8>], text: [u8], cut: Int) {
+  require has_none(specials, text), 0 <= cut <= text.size
+  claim has_none(specials, text[..cut]) and has_none(specials, text[cut..])
+
+  prove every special in specials {
+    every at in 0..text.size - cut {
+      occurs_at(text[cut..], special, at) == occurs_at(text, special, cut + at)
+    }
+  }
+}
+
+proof fn words_have_none(specials: [List<u8>], text: [u8]) {
+  require has_none(specials, text)
+  claim every word in words_of(text) { has_none(specials, word) }
+  decreases text.size
+
+  if words_of(text).first() is some(word) {
+    parts_have_none(specials, text, word.size)
+    words_have_none(specials, text[word.size..])
+  }
+}

@@ -66,8 +66,8 @@ proof fn counted_pairs_are_spelled(index: PairIndex, vocabulary: Vocabulary) {
 }
 
 proof fn best_is_next(index: PairIndex, vocabulary: Vocabulary, max_bytes: Int, best: Pair) {
-  require index.merges == vocabulary.merges,
-    is_best(index.tally, vocabulary.spellings, max_bytes, best)
+  require index.merges == vocabulary.merges, vocabulary.specials.texts.is_empty()
+  require is_best(index.tally, vocabulary.spellings, max_bytes, best)
   claim is_next(index.corpus, max_bytes, vocabulary.merges, best)
 
   counted_pairs_are_spelled(index, vocabulary)
@@ -76,7 +76,7 @@ proof fn best_is_next(index: PairIndex, vocabulary: Vocabulary, max_bytes: Int, 
 
 // The tally counts pairs, and the vocabulary spells tokens, as the rule does.
 proof fn agrees_with_rule(index: PairIndex, vocabulary: Vocabulary) {
-  require index.merges == vocabulary.merges
+  require index.merges == vocabulary.merges, vocabulary.specials.texts.is_empty()
   claim every pair: Pair {
     frequency(index.corpus, vocabulary.merges, pair) == index.tally.count(pair)
   } by {

@@ -57,3 +57,14 @@ for file in short long changing; do
     test "$taken" -le "$budget"
   done
 done
+
+# Nor is a file held to look for special texts, even if without them it would be one long word.
+"$PROGRAM" train --vocab-size 258 --special aaaaa --special '<|end|>' -o merges < /dev/null
+head -c 12000000 /dev/zero | tr '\0' a > overlapping
+yes '<|end|>' | tr -d '\n' | head -c 12000000 > ends
+
+for file in short overlapping ends; do
+  uncached=$(peak encode "$file" --cache-memory 0 -o ids)
+  echo "$file: encoding with special tokens and no cache took $uncached KB"
+  test "$uncached" -le 6000
+done

@@ -1,0 +1,64 @@
+#!/bin/sh
+# Runs the built program on thousands of documents, and on large files of special texts.
+set -eu
+
+mkdir docs
+awk 'BEGIN {
+  srand(1)
+  for (doc = 1; doc <= 5000; doc++) {
+    name = sprintf("docs/%04d.txt", doc)
+    printf "" > name
+    for (n = int(rand() * 200); n > 0; n--) {
+      word = " "
+      for (k = int(exp(rand() * 12)); k > 0; k = int(k / 26)) word = word sprintf("%c", 97 + k % 26)
+      printf "%s", word > name
+      printf "%s", word > "joined"
+    }
+    close(name)
+    printf "<|end|>" > "joined"
+  }
+}'
+
+# The text on each side of a special one is like a file of its own.
+"$PROGRAM" train docs/* --vocab-size 5000 --special '<|end|>' -o merges
+"$PROGRAM" train joined --vocab-size 5000 --special '<|end|>' | cmp - merges
+
+# The files are opened one at a time.
+(ulimit -n 64; "$PROGRAM" encode docs/* -m merges -f u16 --end-with '<|end|>' -o ids 2> report)
+grep -qx 'special tokens: 0 found, 5,000 added' report
+"$PROGRAM" encode joined -m merges -f u16 2> report | cmp - ids
+grep -qx 'special tokens: 5,000 found, 0 added' report
+
+"$PROGRAM" decode ids -m merges -f u16 | cmp - joined
+cat docs/* > bare
+"$PROGRAM" decode ids -m merges -f u16 --skip-special | cmp - bare
+"$PROGRAM" encode joined -m merges --plain | awk '$1 >= 4999 { exit 1 } END { if (!NR) exit 1 }'
+
+# If the last input can't be read, or is the output, nothing is saved.
+cp ids saved
+for last in 'missing 1' 'docs 1' 'ids 2'; do
+  code=0
+  "$PROGRAM" encode docs/* "${last% *}" -m merges -o ids 2> err || code=$?
+  test "$code" = "${last#* }"
+  cmp ids saved
+done
+
+# A special text is the argument's exact bytes, even if they aren't UTF-8.
+odd=$(printf '\377"\\')
+"$PROGRAM" train --vocab-size 257 --special "$odd" -o odd < /dev/null
+grep -qxF '256 special "\xff\"\\"' odd
+test "$(printf 'a%s' "$odd" | "$PROGRAM" encode -m odd --end-with "$odd" | tr '\n' ,)" = 97,256,256,
+
+# A special text that overlaps itself is counted from the start of the file, in any block.
+"$PROGRAM" train --vocab-size 258 --special aaa --special aaaaaaa -o runs < /dev/null
+head -c 7000004 /dev/zero | tr '\0' a | "$PROGRAM" encode -m runs | uniq -c > counts
+test "$(echo $(cat counts))" = '1000000 257 1 256 1 97'
+
+# Special tokens count toward the limit for u16.
+"$PROGRAM" train --vocab-size 65536 $(seq -f '--special=%g' 65280) -o full < /dev/null
+test "$(printf 65280 | "$PROGRAM" encode -m full -f u16 | od -An -tx1 | tr -d ' ')" = ffff
+"$PROGRAM" train --vocab-size 65537 $(seq -f '--special=%g' 65281) -o wide < /dev/null
+code=0
+"$PROGRAM" encode -m wide -f u16 < /dev/null 2> err || code=$?
+test "$code" = 2
+grep -q '65537 tokens are too many for --format u16' err

@@ -221,8 +221,6 @@ fn special_part(line: [u8]) -> [u8]? {
     every id in byte_tokens..saved.size() {
       if line == line_for(saved, id) { rest is some(after) and is_rest_of(after, saved, id) }
     }
-  } by {
-    line_starts_with_id(saved, id)
   }
 
   (try rest).strip_prefix("special ")

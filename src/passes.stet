@@ -259,7 +259,5 @@ pub proof fn round_trip(
     first = encoded(vocabulary.merges, sought, originals[0])
     later = originals[1..].flat_map(file => encoded(vocabulary.merges, sought, file) + ending)
     prove ids == first + ending + later
-    prove spelled(vocabulary.spellings, ids)
-      == originals[0] + spelled(vocabulary.spellings, ending) + spelled(vocabulary.spellings, later)
   }
 }

@@ -145,12 +145,9 @@ pub proof fn no_word_has_a_special(specials: [List<u8>], text: [u8]) {
 
   start = next_start(specials, text, 0)
   words_in_steps(specials, text)
-  none_before_first(specials, text)
   words_have_none(specials, text[..start])
   if longest_at(specials, text, start) is some(index) {
     no_word_has_a_special(specials, text[start + specials[index].size..])
-  } else {
-    prove text[..start] == text
   }
 }
 
@@ -180,8 +177,6 @@ pub proof fn cutting_keeps_pieces(specials: [List<u8>], text: [u8], at: Int) {
     end = start + specials[index].size
     first_is_kept(specials, text, at)
     cutting_keeps_pieces(specials, text[end..], at - end)
-    prove text[..at][end..] == text[end..][..at - end] and text[end..][at - end..] == text[at..]
-    prove text[..at][..start] == text[..start]
   }
 }
 
@@ -208,14 +203,6 @@ fn Specials.longest_at(self, text: [u8], at: Size) -> Size? {
     if special.size > best_size and text[at..].starts_with(special) {
       (best, best_size) = (index, special.size)
     }
-  }
-
-  prove every special in @texts {
-    not occurs_at(text, special, at) or special.size <= best_size
-  }
-
-  prove if best is some(mine) and longest_at(@texts, text, at) is some(other) {
-    @texts[mine] == @texts[other]
   }
 
   best
@@ -256,8 +243,8 @@ pub fn Specials.whole_size(self, text: [u8]) -> Size {
   unsure = text.size - @max_size
   var at: Size = 0
   while @find(text[at..]) is some(found) and at + found.start < unsure {
-    invariant at <= text.size
-    invariant every rest: List<u8> { is_fresh_start(@texts, text + rest, at) }
+    // Whatever follows, a special text ends at `at`, or the text starts there.
+    invariant at <= text.size and every rest: List<u8> { is_fresh_start(@texts, text + rest, at) }
 
     prove every rest: List<u8> { is_fresh_start(@texts, text + rest, at + found.end) } by {
       sure_special_stays(@texts, text, rest, at, unsure)

@@ -29,15 +29,6 @@ spec fn is_rest_of(rest: [u8], saved: Vocabulary, id: Int) -> Bool {
   rest == "special " + quoted_of(saved.spellings[id])
 }
 
-proof fn line_starts_with_id(saved: Vocabulary, id: Int) {
-  require byte_tokens <= id < saved.size()
-
-  spec line = line_for(saved, id)
-  spec size = signed_decimal(id).size
-  claim size < line.size and line[size] == ' ' and every at in 0..size { line[at] != ' ' }
-  claim is_rest_of(line[size + 1..], saved, id)
-}
-
 spec fn is_printable(line: [u8]) -> Bool {
   every byte in line { ' ' <= byte <= '~' }
 }
@@ -85,13 +76,6 @@ proof fn line_has_pair(id: Int, pair: Pair, spelling: [u8]) {
 proof fn line_is_printable(saved: Vocabulary, id: Int) {
   require byte_tokens <= id < saved.size()
   claim is_printable(line_for(saved, id))
-
-  if id < saved.first_special() {
-    line_has_pair(id, saved.merges[id - byte_tokens], saved.spellings[id])
-  } else {
-    escapes_are_printable(saved.spellings[id])
-    number_ends_at_space(id, [])
-  }
 }
 
 proof fn lines_read_back(lines: [[u8]]) {

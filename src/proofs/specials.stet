@@ -17,8 +17,6 @@ proof fn longest_is_kept(specials: [List<u8>], text: [u8], cut: Int, at: Int) {
   require 0 <= cut <= text.size
   require if longest_at(specials, text, at) is some(index) { at + specials[index].size <= cut }
   claim longest_at(specials, text[..cut], at) == longest_at(specials, text, at)
-
-  same_longest(specials, text[..cut], at, text, at)
 }
 
 proof fn first_is_kept(specials: [List<u8>], text: [u8], cut: Int) {
@@ -33,8 +31,6 @@ proof fn first_is_kept(specials: [List<u8>], text: [u8], cut: Int) {
     longest_at(specials, text[..cut], start) == longest_at(specials, text, start)
   }
 
-  found = next_start(specials, text[..cut], 0)
-  if found < min(start, cut) { longest_is_kept(specials, text, cut, found) }
   if cut > start { longest_is_kept(specials, text, cut, start) }
 }
 
@@ -62,15 +58,7 @@ proof fn cut_before_any_special(specials: [List<u8>], text: [u8], at: Int) {
   first_is_kept(specials, text, at)
   first_is_shifted(specials, text, at)
   words.cutting_keeps_words(text[..start], at)
-  prove text[..start][..at] == text[..at] and text[..start][at..] == text[at..][..start - at]
   prove pieces_of(specials, text[..at]) == plain_pieces(text[..at])
-  prove plain_pieces(text[..start])
-    == plain_pieces(text[..at]) + plain_pieces(text[at..][..start - at])
-  if longest_at(specials, text, start) is some(index) {
-    prove text[at..][start - at + specials[index].size..] == text[start + specials[index].size..]
-  } else {
-    prove text[..start] == text and text[at..][..start - at] == text[at..]
-  }
 }
 
 // Whether a search of the whole text starts afresh at `at`.
@@ -95,7 +83,6 @@ proof fn sure_start_stays(specials: [List<u8>], text: [u8], rest: [u8], unsure: 
     longest_at(specials, text + rest, start) == longest_at(specials, text, start)
   }
 
-  prove (text + rest)[..text.size] == text
   if start < unsure { longest_is_kept(specials, text + rest, text.size, start) }
   if later < unsure { longest_is_kept(specials, text + rest, text.size, later) }
 }
@@ -111,15 +98,6 @@ proof fn sure_special_stays(specials: [List<u8>], text: [u8], rest: [u8], at: In
   }
 
   sure_start_stays(specials, text[at..], rest, unsure - at)
-  prove (text + rest)[at..] == text[at..] + rest
-  if at + start < unsure and longest_at(specials, text[at..], start) is some(index) {
-    end = start + specials[index].size
-    whole = text + rest
-    prove whole[at..][end..] == whole[at + end..]
-    prove every cut in 0..=whole.size - at - end {
-      not can_cut(specials, whole[at + end..], cut) or can_cut(specials, whole[at..], end + cut)
-    }
-  }
 }
 
 proof fn sure_words_stay(
@@ -139,16 +117,13 @@ proof fn sure_words_stay(
 
   sure_start_stays(specials, text[at..], rest, unsure - at)
   left = (text + rest)[at..]
-  prove left == text[at..] + rest
   start = next_start(specials, left, 0)
   size = max(at, unsure) - at
 
   // A break between words depends on at most two more bytes.
   near = min(start, size + 2)
   prove left[..near] == text[at..max(at, unsure)] + left[size..near]
-  prove words.can_cut(left[..near], cut)
   prove words.can_cut(left[..start], cut)
-  prove can_cut(specials, left, cut)
 }
 
 proof fn plain_pieces_are_words(text: [u8]) {
@@ -168,33 +143,10 @@ pub proof fn words_in_steps(specials: [List<u8>], text: [u8]) {
   plain_pieces_are_words(text[..start])
 }
 
-proof fn none_before_first(specials: [List<u8>], text: [u8]) {
-  spec start = next_start(specials, text, 0)
-  claim has_none(specials, text[..start])
-
-  prove every at in 0..start { longest_at(specials, text[..start], at) is none } by {
-    longest_is_kept(specials, text, start, at)
-  }
-}
-
-proof fn parts_have_none(specials: [List<u8>], text: [u8], cut: Int) {
-  require has_none(specials, text), 0 <= cut <= text.size
-  claim has_none(specials, text[..cut]) and has_none(specials, text[cut..])
-
-  prove every special in specials {
-    every at in 0..text.size - cut {
-      occurs_at(text[cut..], special, at) == occurs_at(text, special, cut + at)
-    }
-  }
-}
-
 proof fn words_have_none(specials: [List<u8>], text: [u8]) {
   require has_none(specials, text)
   claim every word in words_of(text) { has_none(specials, word) }
   decreases text.size
 
-  if words_of(text).first() is some(word) {
-    parts_have_none(specials, text, word.size)
-    words_have_none(specials, text[word.size..])
-  }
+  if words_of(text).first() is some(word) { words_have_none(specials, text[word.size..]) }
 }

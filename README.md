@@ -18,41 +18,67 @@ Build it with `stet build -o bpe`, and then:
     $ ./bpe decode ids.txt -m merges.txt
     low low low lower
 
-Ids 0 to 255 are the bytes, and count toward `--vocab-size`. The merges are listed in order of rank, each with its id, the ids of its two parts and its bytes. `train` takes any number of files. With no file, a command reads standard input, and with no `-o`, it writes to standard output. Reports go to standard error.
+Ids 0 to 255 are the bytes, and count toward `--vocab-size`. The merges are listed in order of rank, each with its id, the ids of its two parts and its bytes. `train` and `encode` take any number of files. With no file, a command reads standard input, and with no `-o`, it writes to standard output. Reports go to standard error.
 
 | Option | For | Meaning |
 |-|-|-|
 | `--max-token-bytes N` | train | The most bytes that a learned token may have: 256 by default. A pair that would make a longer one is passed over |
+| `--special TEXT` | train | Makes TEXT a special token. Give it once for each |
+| `--end-with TEXT` | encode | Adds that special token's id after each file, or after standard input |
+| `--plain` | encode | Looks for no special text, so that input you don't trust can't make a special id |
+| `--skip-special` | decode | Leaves out the text of special tokens |
 | `--format text\|u16\|u32` | encode, decode | An id on each line, which is the default, or little-endian integers, as `numpy.memmap(path, dtype="<u2")` reads for u16 |
 | `--cache-entries N` | encode | The most words to cache: 250,000 by default |
 | `--cache-memory SIZE` | encode | The cache's memory budget: 64M by default, and 0 turns the cache off |
 
 It exits with 1 if it finds a file damaged or can't read or write one, and with 2 for a wrong command line, or if `-o` or standard output would change one of its inputs. A file of ids has no header or checksum, so `decode` may not notice that one is cut short, or that it's given the wrong format or merges.
 
+## A folder of documents
+A special token is one id wherever its text occurs, even inside a word, and training learns nothing from it. Special tokens come right after the merges, and count toward `--vocab-size`. This turns a folder into one u16 file, with an end after each document:
+
+    $ mkdir docs
+    $ printf 'low low' > docs/a.txt
+    $ printf 'low low lower' > docs/b.txt
+    $ ./bpe train docs/*.txt --vocab-size 260 --special '<|end|>' -o merges.txt
+    vocabulary: 260 tokens, from 3 merges and 1 special token
+    $ tail -n 1 merges.txt
+    259 special "<|end|>"
+    $ ./bpe encode docs/*.txt -m merges.txt --end-with '<|end|>' --format u16 -o ids.u16
+    cache hit rate: 40.0% (2 of 5 words)
+    compression: 2.22 bytes per token (20 bytes in 9 tokens)
+    special tokens: 0 found, 2 added
+    $ ./bpe decode ids.u16 -m merges.txt --format u16
+    low low<|end|>low low lower<|end|>
+
+Add `--plain` to `encode` if a document might quote `<|end|>`, and shouldn't end there.
+
 ## Time and memory
 On 100 MB of source code, learning 50,000 tokens took about 2.5 s and 200 MB, encoding took about 2.5 s and 35 MB, and decoding took 0.4 s. Training holds each different word once, at 50 bytes or more for each of its bytes. Encoding holds the vocabulary, the cache and about 40 bytes for each byte of the longest word.
+
+Encoding 60 MB took 1.4 s as one file, with or without three special tokens, and 1.6 s as 5,000 files. Every special text that starts with a byte is tried wherever the first two bytes of one of them occur, so hundreds of them cost time only in text that's full of such places.
 
 Words are never cut, but `--max-token-bytes` keeps a long one from making huge tokens. On 1 MB of random A, C, G and T on one line, learning 32,000 tokens took 0.6 s and 75 MB, and wrote 2.6 MB of merges. Encoding 24 bytes with those took 13 MB. With the limit raised to the line's length, the same training takes 1.8 GB and writes 590 MB.
 
 ## What's proved, and what's tested
 **Proved,** for any input, whenever the call returns. That no call panics or runs forever isn't proved.
-- **The round trip.** For any file, any vocabulary and any format that has room for its ids, decoding accepts what encoding wrote and gives back the exact bytes, unless a read or a write fails.
-- **Saved merges.** They're accepted, however long their tokens are, and read back as the same vocabulary. A file is accepted only if it has exactly the lines that its vocabulary would be saved as.
-- **Words.** Words end where NOTES.md says, and never inside a UTF-8 character. A file has the same words in blocks as it has whole, in training and in encoding.
+- **The round trip.** For any files, any vocabulary and any format that has room for its ids, decoding accepts what encoding wrote for each file in turn. It gives back their exact bytes, with nothing added but the text of `--end-with` after each, unless a read or a write fails. With `--skip-special` it gives the bytes of just the ids that aren't special.
+- **Special tokens.** The special text that starts first is found, then the longest, and the search goes on after it, wherever a block of the file ends. Each one that's found becomes its id, and no word gives a special id. No word that's tokenized or trained on holds a special text that's looked for. With `--plain`, the ids are those of the merges alone, and none is special.
+- **Saved merges.** They're accepted, however long their tokens are, and read back as the same vocabulary, with the same special tokens. A file is accepted only if it has exactly the lines that its vocabulary would be saved as.
+- **Words.** Words end where NOTES.md says, and never inside a UTF-8 character, unless a special text starts or ends there. A file has the same words in blocks as it has whole, in training and in encoding.
 - **Tokenizing.** In each word, the merge with the lowest rank is applied first, and the leftmost pair among equals, until no merge applies.
 - **The cache.** A cached word gets exactly the ids that fresh tokenizing gives, and the cache never has more entries than allowed.
-- **Training.** No token is longer than the limit. Each merge is of the most frequent pair that fits it, in all the words read, and a tie goes to the pair whose bytes sort first. Training stops early only when no pair that fits is left, and blames the limit just when a longer pair is. It never spells two tokens alike, so with one limit, the same words give the same merges in any order. src/training_rule.stet has the rule.
-- **Vocabularies.** None, whether learned or loaded, merges a pair twice, and each merged token's id is greater than the ids of both its parts.
+- **Training.** No learned token is longer than the limit. Each merge is of the most frequent pair that fits it, in all the words read, and a tie goes to the pair whose bytes sort first. Training stops early only when no pair that fits is left, and blames the limit just when a longer pair is. It never learns two tokens that are spelled alike, so with one limit, the same words give the same merges in any order. src/training_rule.stet has the rule.
+- **Vocabularies.** None, whether learned or loaded, merges a pair twice, and each merged token's id is greater than the ids of both its parts. The special tokens have the ids right after the last merge, and none is empty or repeated.
 
-**Where the proofs stop.** They cover one pass over one input (src/passes.stet), which is taken not to change while it's read, and they end with the pass's own record of what it has written. That the output has those bytes and no others, that each command passes on the right files and options, and that `train` reads every file named are only tested. So is the table of which bytes are letters, digits, marks and whitespace, which the rule for words shares with the code.
+**Where the proofs stop.** They cover one pass over one input (src/passes.stet), which is taken not to change while it's read, and they end with the pass's own record of what it has written. That the output has those bytes and no others, that each command passes on the right files and options, that `train` and `encode` read every file named, in order, that `encode` adds the end after each, and that `train` saves the special tokens that were given, within `--vocab-size`, are only tested. So is the table of which bytes are letters, digits, marks and whitespace, which the rule for words shares with the code.
 
 **Checked by the compiler:** files are only written through the save that `-o` uses.
 
 **Checked at run time:** the vocabulary fits the format, before each encoding.
 
 **Only tested:**
-- The cache's memory budget. test/memory.sh measures the built program's peak on short words, long words and words whose length keeps changing, and also checks that encoding and decoding don't hold the whole input. It needs GNU time, and is skipped without it. Measured with budgets from 2M to 64M, the cache took at most three quarters of its budget.
+- The cache's memory budget. test/memory.sh measures the built program's peak on short words, long words and words whose length keeps changing, and also checks that encoding and decoding don't hold the whole input, even if it's all special texts. It needs GNU time, and is skipped without it. Measured with budgets from 2M to 64M, the cache took at most three quarters of its budget.
 - Which words the cache keeps, against a plain list, the figures in the report, and the wording of messages.
 - Ids that aren't numbers or aren't in the vocabulary are refused, and so is part of a u16 or u32. A wrong file of merges or ids is refused after a few blocks. Merges with CR LF line endings, and ids with any whitespace between them, are accepted.
-- `-o` leaves the old file or the whole new one after any failure or crash, and doesn't replace an input that's named or redirected.
-- Nothing is printed into such an input, unless it's empty. test/inputs.sh tries each kind of input with each kind of output.
+- `-o` leaves the old file or the whole new one after any failure or crash, and doesn't replace an input that's named or redirected. test/documents.sh gives it 5,000 files and then one that can't be read, or is the output.
+- Nothing is printed into such an input, unless it's empty, and then `encode` doesn't read its own ids back. test/inputs.sh tries each kind of input with each kind of output.

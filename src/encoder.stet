@@ -163,5 +163,6 @@ pub fn Encoder.count_added(edit self) {
 pub fn Encoder.report(self) -> Text {
   if @vocabulary.specials.texts.is_empty() { return @totals.rates() }
 
-  "{@totals.rates()}\nspecial tokens: {@totals.found.with_commas()} found, {@totals.added.with_commas()} added"
+  counts = "{@totals.found.with_commas()} found, {@totals.added.with_commas()} added"
+  "{@totals.rates()}\nspecial tokens: {counts}"
 }

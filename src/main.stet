@@ -38,11 +38,11 @@ data Train {
 
 data Encode {
   files: List<cli.File>,
-  merges: cli.File,  // the file that train saved
-  format: Format = :text,  // an id on each line, or little-endian integers
-  out: cli.File?,  // where to save the ids, in place of standard output
-  end_with: cli.AnyText?,  // the special token to add after each file
-  plain: Bool,  // don't look for special texts, for input that you don't trust
+  merges: cli.File,                     // the file that train saved
+  format: Format = :text,               // an id on each line, or little-endian integers
+  out: cli.File?,                       // where to save the ids, in place of standard output
+  end_with: cli.AnyText?,               // the special token to add after each file
+  plain: Bool,                          // look for no special text, if the input isn't trusted
   cache_entries: MaxEntries = 250_000,  // the most words to cache
   // the cache's budget, or 0 for no cache
   cache_memory: MemorySize = MemorySize { bytes: 64 << 20 },
@@ -174,7 +174,7 @@ fn train(options: Train) {
   for text in options.specials { sought.add(typed_bytes(text)) }
   special_count = sought.texts.size
   size_before_specials = TokenCount.of(options.vocab_size - special_count) else fail Misuse {
-    reason: "--vocab-size must be at least {byte_tokens + special_count}, to have room for each --special",
+    reason: "--vocab-size must be at least {byte_tokens + special_count} to fit each --special",
   }
 
   // The work is done inside the save, so that a bad --out is found before it and not after.
@@ -236,8 +236,7 @@ fn encode(options: Encode) {
   var encoder = Encoder.new(vocabulary, budget, is_plain: options.plain)
   io.save_or_print(out, add => {
     for file in inputs {
-      // An input that's printed to was empty at the start, so all that it has now is this run's
-      // ids.
+      // An input that's printed to began empty, so all that it has now is this run's ids.
       if out is not none or not is_printed_to(file?.path()) {
         _ = passes.encode(edit encoder, open_input(file), options.format, add)
       }

@@ -1,7 +1,7 @@
 # Notes
 
 ## Open questions about the spec
-- **Should `encode` refuse an empty input that's also standard output?** Here it's still let through, as for `train`, and counts as the empty file that it was when the run began. So a second `bpe encode *.txt -m merges --end-with '<|end|>' > ids.txt` never reads its own ids, but it does add one more end than the first, for ids.txt. Refusing would catch that, and would make `encode` stricter than `train`.
+- **Should more characters stay as `\x..` in the merges?** Just the four ranges below do. Some others can't be seen either, such as U+00AD, U+2060 and the ideographic space U+3000, and U+2066 to U+2069 can make an editor reorder the rest of a line. They're written as themselves.
 
 ## Rules that must always hold
 1. Decoding my ids without `--skip-special` gives back my exact bytes, whatever they were, file after file, with nothing added but the text of `--end-with` after each.
@@ -11,9 +11,11 @@
 5. Training never learns a token longer than my limit. The same corpus, special tokens and limit always give the same merges: the most frequent pair that fits is next, and a tie goes to the pair whose bytes sort first.
 6. No pair is merged twice, and a merged token's id is greater than the ids of both its parts.
 7. A run that fails never leaves me half an output file, and if one of my files can't be read, `-o` saves nothing. No run changes a file that I named or redirected as its input, however many there are, whether it writes by `-o` or to standard output.
-8. Merges that I've already saved give the same ids as before.
+8. Merges that I've already saved give the same ids as before, including those that have every byte above 127 as `\x..`.
 9. A special id appears exactly where its text was found or `--end-with` put it, however large the file. With `--plain`, no input can produce one.
 10. Training learns nothing from a special text in the corpus.
+11. Whatever bytes the corpus and the special tokens have, the merges that `train` writes are valid UTF-8, with one line for each token.
+12. Those merges read back as exactly the vocabulary that was learned.
 
 Rule 7's first sentence is about `-o`, since standard output is written as it's ready. Its second can't see the file behind a pipe, or undo a `>` that has emptied an input before the run starts. It lets standard output be an input that's empty, so that `bpe train *.txt --vocab-size 259 > merges.txt` can be run twice. It doesn't cover standard error, so `2>> corpus` adds the report to the corpus.
 
@@ -29,10 +31,14 @@ Rule 7's first sentence is about `-o`, since standard output is written as it's 
 - The end of each file ends a word, so no pair, token or special text spans two files.
 - If the corpus runs out of pairs, or only pairs that are too long are left, `train` saves the smaller vocabulary, says which it was and exits with 0.
 - `--max-token-bytes` is a whole number of 1 or more, and like other numbers it has to fit in a signed 64-bit integer. The merges file doesn't record it, and `encode` and `decode` accept tokens of any length.
+- Between the quotes of a merge or a special token, each whole UTF-8 character of two to four bytes is written as itself. Bytes above 127 that aren't part of a whole character within that token are written as `\x..`. Overlong forms, surrogates and anything above U+10FFFF aren't characters.
+- The bytes of U+0080 to U+00A0, U+2000 to U+200F, U+2028 to U+202F and U+FEFF are written as `\x..` too.
+- Each line of the merges has to be just as `train` writes it, or as it used to, with every byte above 127 as `\x..`. A file may have lines of both kinds. A line is damaged if it isn't UTF-8, shows another character than its token has, shows one that should be `\x..`, or shows only some of those that it could.
 - A merges file is refused if it's cut short or any line disagrees with itself, or if it has an empty or repeated special token, or a merge after one. CR LF line endings, a byte-order mark and a missing last newline are accepted.
 - A file that plainly isn't merges, or isn't ids, is refused without being read to its end.
 - A terminal, /dev/null or a socket can be both an input and `-o`.
 - If the result would go to standard output, and that's a regular file that isn't empty and is also an input or the merges, the run says so and exits with 2 before it reads anything. If standard error is that file too, as after `2>&1`, it exits with 2 and says nothing.
+- An empty input that's also standard output is let through, and counts as the empty file that it was when the run began. So `encode` never reads its own ids, and `--end-with` still adds an end for that file.
 - `-o /dev/stdout` and `-o /dev/fd/1` are the same as no `-o`.
 - `--format u16` is refused for a vocabulary of more than 65,536 tokens, counting the special ones.
 - A file of ids is just the ids, with no header, so that a training script can map it.

@@ -71,6 +71,9 @@ spec fn lines_of(vocabulary: Vocabulary, count: Int) -> [[u8]] {
 
 spec fn joined(lines: [[u8]]) -> [u8] { lines.flat_map(line => line + "\n") }
 
+// An editor may have added a byte-order mark, or CR LF line endings.
+spec fn lines_in(file: [u8]) -> [[u8]] { (file.strip_prefix("\u{feff}") else file).line_list() }
+
 // What a vocabulary's file holds.
 pub spec fn written(vocabulary: Vocabulary) -> [u8] {
   joined(lines_of(vocabulary, vocabulary.size() - byte_tokens))
@@ -177,7 +180,7 @@ pub fn check_start(start: [u8]) {
   }
 }
 
-fn parse_heading(line: Str) -> TokenCount? {
+fn parse_heading(line: [u8]) -> TokenCount? {
   claim every size: TokenCount {
     if line == heading_of(size) { result == size }
   }
@@ -193,7 +196,7 @@ fn parse_heading(line: Str) -> TokenCount? {
   if line == heading(size) { size } else { none }
 }
 
-fn parse_pair(line: Str) -> Pair? {
+fn parse_pair(line: [u8]) -> Pair? {
   claim every pair: Pair {
     if has_number(line, 1, pair.left) and has_number(line, 2, pair.right) { result == pair }
   }
@@ -235,7 +238,7 @@ fn parse_quoted(quoted: [u8]) -> List<u8>? {
 }
 
 // Adds the token that's on the line with this number.
-fn add_line(edit vocabulary: Vocabulary, line: Str, number: Int) {
+fn add_line(edit vocabulary: Vocabulary, line: [u8], number: Int) {
   require vocabulary.size() < max_tokens
   claim if succeeds {
     vocabulary.size() == old vocabulary.size() + 1
@@ -291,14 +294,13 @@ pub fn parse(bytes: [u8]) -> Vocabulary {
 
   // Nothing else is accepted: every line is the one that would be saved, and none is missing.
   claim if succeeds {
-    bytes.utf8_lossy().lines().map(line => line.bytes)
-      == lines_of(result, result.size() - byte_tokens)
+    lines_in(bytes) == lines_of(result, result.size() - byte_tokens)
   }
 
-  text = bytes.utf8_lossy()
-  lines = text.lines()
+  // These stay bytes, since a lossy conversion would make a damaged one look like U+FFFD.
+  lines = (bytes.strip_prefix("\u{feff}") else bytes).lines()
   prove every saved: Vocabulary {
-    if bytes == written(saved) { are_lines_of(lines.map(line => line.bytes), saved) }
+    if bytes == written(saved) { are_lines_of(lines, saved) }
   } by {
     file_has_its_lines(saved)
   }

@@ -22,7 +22,7 @@ test "any vocabulary reads back" (picks: List<(u8, u8)>, left: u8, right: u8) {
   }
 }
 
-fn refusal(text: Str) -> Text {
+fn refusal(text: [u8]) -> Text {
   _ = parse(text) catch e { return "{e.number}: {e.reason}" }
   "accepted"
 }
@@ -92,6 +92,16 @@ test "a bad special token is refused, and so is a merge after one" {
   ] {
     expect refusal(start + line) == "3: the id or the text of the special token is wrong"
   }
+}
+
+test "a line that isn't UTF-8 is refused" {
+  stray: [u8] = each([0xff], [0xe4, 0xba])
+  expect refusal(concat(["bpe vocabulary of 257 tokens\n256 special \"", stray, "\""]))
+    == "2: the id or the text of the special token is wrong"
+
+  start = "bpe vocabulary of 258 tokens\n256 239 191 \"\\xef\\xbf\"\n"
+  expect refusal(concat([start, "257 256 189 \"", stray, "\""]))
+    == "3: the id or the bytes don't match the merge"
 }
 
 test "a damaged file is never read as other merges" (position: u16, new_byte: u8?) {

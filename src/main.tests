@@ -180,6 +180,91 @@ test "merges that were saved with a longer token still give the same ids" with s
   })
 }
 
+const french_merges = """
+  bpe vocabulary of 261 tokens
+  256 97 102 "af"
+  257 256 195 "af\\xc3"
+  258 257 169 "afé"
+  259 99 258 "café"
+  260 32 259 " café"
+
+  """
+
+test "train writes whole characters as themselves, unless they can't be seen" with scenarios {
+  with_tool(() => {
+    expect run_command("train --vocab-size 261", input: "café café")
+      == CommandResult { stdout: french_merges, stderr: "vocabulary: 261 tokens, from 5 merges\n" }
+
+    japanese = run_command("train --vocab-size 264", input: "京京京 東京")
+    expect japanese.exit_code == 0 and japanese.stdout == """
+      bpe vocabulary of 264 tokens
+      256 186 172 "\\xba\\xac"
+      257 228 256 "京"
+      258 257 257 "京京"
+      259 32 230 " \\xe6"
+      260 259 157 " \\xe6\\x9d"
+      261 260 177 " 東"
+      262 261 257 " 東京"
+      263 258 257 "京京京"
+
+      """
+
+    marks = run_command("train --vocab-size 261", input: "\u{a0}\n¡\n😀")
+    expect marks.exit_code == 0 and marks.stdout == """
+      bpe vocabulary of 261 tokens
+      256 152 128 "\\x98\\x80"
+      257 159 256 "\\x9f\\x98\\x80"
+      258 194 160 "\\xc2\\xa0"
+      259 194 161 "¡"
+      260 240 257 "😀"
+
+      """
+  })
+}
+
+test "special tokens show their characters too, and decode reads them" with scenarios {
+  texts = ["<｜終｜>", "é\"\u{2028}\t‰", "\u{feff}\u{200b}\u{2010}\u{fffd}"]
+  saved = """
+    bpe vocabulary of 259 tokens
+    256 special "<｜終｜>"
+    257 special "é\\"\\xe2\\x80\\xa8\\t‰"
+    258 special "\\xef\\xbb\\xbf\\xe2\\x80\\x8b\u{2010}\u{fffd}"
+
+    """
+
+  with_tool(() => {
+    options = texts.map(text => "--special '{text}'").join(" ")
+    expect run_command("train --vocab-size 259 {options}") == CommandResult {
+      stdout: saved,
+      stderr: "vocabulary: 259 tokens, from 0 merges and 3 special tokens\n",
+    }
+
+    write_file("merges", saved)
+    expect run_command("decode -m merges", input: "97 256 257 258")
+      == CommandResult { stdout: "a" + texts.join("") }
+  })
+}
+
+test "merges give the same ids whether their characters are shown or, as before, escaped"
+    with scenarios {
+  saved = each(french_merges, french_merges.replace("é", `\xc3\xa9`))
+  with_tool(() => {
+    write_file("merges", saved)
+    run = run_command("encode -m merges", input: "café é cafés")
+    expect run.exit_code == 0 and run.stdout == "259\n32\n195\n169\n260\n115\n"
+  })
+}
+
+test "a line that shows another character than its token has is refused" with scenarios {
+  with_tool(() => {
+    write_file("merges", "bpe vocabulary of 257 tokens\n256 195 169 \"è\"\n")
+    expect run_command("encode -m merges", input: "é") == CommandResult {
+      exit_code: 1,
+      stderr: "bpe: line 2 of the merges: the id or the bytes don't match the merge\n",
+    }
+  })
+}
+
 test "encode prints the ids, and reports the hit rate and the compression" with scenarios {
   with_tool(() => {
     expect run_command("encode -m merges", input: "low low low lower") == CommandResult {

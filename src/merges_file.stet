@@ -4,7 +4,7 @@
 //
 //     bpe vocabulary of 259 tokens
 //     256 32 116 " t"
-//     257 256 104 " th"
+//     257 195 169 "é"
 //     258 special "<|end|>"
 //
 // Only the parts and the special texts are needed. The rest is for people, and lets a reader notice
@@ -15,6 +15,9 @@ import ./vocabulary { Id, Pair, TokenCount, Vocabulary, byte_tokens, max_tokens 
 part proofs/merges_file
 
 pub data InvalidLine { number: Int, reason: LogLine }
+
+// How the bytes between a line's quotes are written. Older files have every line in ASCII.
+pub type Style = readable | ascii
 
 spec fn heading_of(size: Int) -> [u8] { "bpe vocabulary of " + signed_decimal(size) + " tokens" }
 
@@ -33,40 +36,84 @@ spec fn escaped(byte: u8) -> [u8] {
   }
 }
 
-spec fn line_of(id: Int, pair: Pair, spelling: [u8]) -> [u8] {
+// The characters of several bytes that can't be seen, or upset an editor.
+spec fn is_hidden(point: Int) -> Bool {
+  0x80 <= point <= 0xa0 or 0x2000 <= point <= 0x200f or 0x2028 <= point <= 0x202f or point == 0xfeff
+}
+
+// Whether these bytes start with a whole character of several bytes that's written as itself.
+spec fn starts_shown(bytes: [u8]) -> Bool {
+  bytes.size > 0
+    and bytes[0] >= 128
+    and utf8_whole(bytes, 0)
+    and not is_hidden(utf8_point(bytes, 0))
+}
+
+spec fn readable_of(bytes: [u8]) -> [u8] {
+  decreases bytes.size
+
+  if bytes.size == 0 { return [] }
+  if not starts_shown(bytes) { return escaped(bytes[0]) + readable_of(bytes[1..]) }
+  size = utf8_width(bytes[0])
+  bytes[..size] + readable_of(bytes[size..])
+}
+
+// What's between the quotes.
+spec fn escapes_of(spelling: [u8], style: Style) -> [u8] {
+  match style {
+    :readable => readable_of(spelling)
+    :ascii => spelling.flat_map(byte => escaped(byte))
+  }
+}
+
+spec fn line_of(id: Int, pair: Pair, escapes: [u8]) -> [u8] {
   signed_decimal(id)
     + " "
     + signed_decimal(pair.left)
     + " "
     + signed_decimal(pair.right)
     + " \""
-    + spelling.flat_map(byte => escaped(byte))
+    + escapes
     + "\""
 }
 
-spec fn special_line_of(id: Int, text: [u8]) -> [u8] {
-  signed_decimal(id) + " special \"" + text.flat_map(byte => escaped(byte)) + "\""
+spec fn special_line_of(id: Int, escapes: [u8]) -> [u8] {
+  signed_decimal(id) + " special \"" + escapes + "\""
 }
 
-spec fn line_for(vocabulary: Vocabulary, id: Int) -> [u8] {
+spec fn line_for(vocabulary: Vocabulary, id: Int, style: Style) -> [u8] {
   require byte_tokens <= id < vocabulary.size()
 
-  if id >= vocabulary.first_special() { return special_line_of(id, vocabulary.spellings[id]) }
-  line_of(id, vocabulary.merges[id - byte_tokens], vocabulary.spellings[id])
+  escapes = escapes_of(vocabulary.spellings[id], style)
+  if id >= vocabulary.first_special() { return special_line_of(id, escapes) }
+  line_of(id, vocabulary.merges[id - byte_tokens], escapes)
+}
+
+spec fn is_line_for(line: [u8], vocabulary: Vocabulary, id: Int) -> Bool {
+  require byte_tokens <= id < vocabulary.size()
+
+  line == line_for(vocabulary, id, :readable) or line == line_for(vocabulary, id, :ascii)
+}
+
+// Whether these are the heading and then a line for each token after the bytes, in either style.
+spec fn are_lines_of(lines: [[u8]], saved: Vocabulary) -> Bool {
+  lines.size == saved.size() - byte_tokens + 1
+    and lines[0] == heading_of(saved.size())
+    and every index in 1..lines.size { is_line_for(lines[index], saved, byte_tokens + index - 1) }
 }
 
 // The heading, and then the lines for the first `count` tokens after the bytes.
-spec fn lines_of(vocabulary: Vocabulary, count: Int) -> [[u8]] {
+spec fn lines_of(vocabulary: Vocabulary, count: Int, style: Style) -> [[u8]] {
   require 0 <= count <= vocabulary.size() - byte_tokens
   decreases count
   claim result.size == count + 1
   claim result[0] == heading_of(vocabulary.size())
   claim every index in 1..=count {
-    result[index] == line_for(vocabulary, byte_tokens + index - 1)
+    result[index] == line_for(vocabulary, byte_tokens + index - 1, style)
   }
 
   if count == 0 { return [heading_of(vocabulary.size())] }
-  lines_of(vocabulary, count - 1) + [line_for(vocabulary, byte_tokens + count - 1)]
+  lines_of(vocabulary, count - 1, style) + [line_for(vocabulary, byte_tokens + count - 1, style)]
 }
 
 spec fn joined(lines: [[u8]]) -> [u8] { lines.flat_map(line => line + "\n") }
@@ -75,8 +122,12 @@ spec fn joined(lines: [[u8]]) -> [u8] { lines.flat_map(line => line + "\n") }
 spec fn lines_in(file: [u8]) -> [[u8]] { (file.strip_prefix("\u{feff}") else file).line_list() }
 
 // What a vocabulary's file holds.
-pub spec fn written(vocabulary: Vocabulary) -> [u8] {
-  joined(lines_of(vocabulary, vocabulary.size() - byte_tokens))
+pub spec fn written(vocabulary: Vocabulary, style: Style) -> [u8] {
+  joined(lines_of(vocabulary, vocabulary.size() - byte_tokens, style))
+}
+
+spec fn is_saved_as(vocabulary: Vocabulary, file: [u8]) -> Bool {
+  file == written(vocabulary, :readable) or file == written(vocabulary, :ascii)
 }
 
 fn heading(size: Int) -> Text {
@@ -85,13 +136,41 @@ fn heading(size: Int) -> Text {
   "bpe vocabulary of {size} tokens"
 }
 
-fn escape(spelling: [u8]) -> Text {
-  claim result == spelling.flat_map(byte => escaped(byte))
+// Returns the character that these bytes start with, if it has several and is written as itself.
+fn shown_character(bytes: [u8]) -> Str? {
+  claim (result is not none) == starts_shown(bytes)
+  claim if result is some(shown) { shown == bytes[..utf8_width(bytes[0])] }
 
-  codec.escape_bytes(spelling)
+  (character, size) = try bytes.decode_char(0)
+  match Int(character) {
+    0..=0xa0 | 0x2000..=0x200f | 0x2028..=0x202f | 0xfeff => none
+    else => bytes[..size].utf8()
+  }
 }
 
-// Returns the byte that the first escape or plain character stands for, and how long that is.
+fn escape(spelling: [u8], style: Style) -> Text {
+  claim result == escapes_of(spelling, style)
+
+  if style is :ascii or spelling.is_ascii() { return codec.escape_bytes(spelling) }
+
+  // The bytes from `start` to `at` are waiting to be escaped.
+  var text = "", start = 0, at = 0
+  while at < spelling.size {
+    if shown_character(spelling[at..]) is some(shown) {
+      text.add(codec.escape_bytes(spelling[start..at]))
+      text.add(shown)
+      at += shown.size
+      start = at
+    } else {
+      at += 1
+    }
+  }
+
+  text.add(codec.escape_bytes(spelling[start..]))
+  text
+}
+
+// Returns the byte that the first escape or plain byte stands for, and how long that is.
 fn unescape_first(escapes: [u8]) -> (u8, Size)? {
   claim every byte: u8 {
     if escapes.starts_with(escaped(byte)) {
@@ -113,7 +192,9 @@ fn unescape_first(escapes: [u8]) -> (u8, Size)? {
 // Undoes `escape`. It accepts more than that writes, so the caller has to check the line.
 fn unescape(escapes: [u8]) -> List<u8>? {
   claim every original: List<u8> {
-    if escapes == original.flat_map(byte => escaped(byte)) { result == original }
+    every style: Style {
+      if escapes == escapes_of(original, style) { result == original }
+    }
   }
 
   var text = List<u8>(), rest = escapes
@@ -133,25 +214,35 @@ fn unescape(escapes: [u8]) -> List<u8>? {
   text
 }
 
-fn token_line(vocabulary: Vocabulary, id: Int) -> Text {
+fn token_line(vocabulary: Vocabulary, id: Int, style: Style) -> Text {
   require byte_tokens <= id < vocabulary.size()
-  claim result == line_for(vocabulary, id)
+  claim result == line_for(vocabulary, id, style)
 
-  spelling = escape(vocabulary.spellings[id])
+  spelling = escape(vocabulary.spellings[id], style)
   if id >= vocabulary.first_special() { return "{id} special \"{spelling}\"" }
 
   pair = vocabulary.merges[id - byte_tokens]
   "{id} {pair.left} {pair.right} \"{spelling}\""
 }
 
+fn is_token_line(line: [u8], vocabulary: Vocabulary, id: Int) -> Bool {
+  require byte_tokens <= id < vocabulary.size()
+  claim result == is_line_for(line, vocabulary, id)
+
+  line == token_line(vocabulary, id, if line.is_ascii() { :ascii } else { :readable })
+}
+
 pub fn write(vocabulary: Vocabulary) -> Text {
-  claim result == written(vocabulary)
+  claim result == written(vocabulary, :readable)
+
+  // Whatever bytes the tokens have, the file is UTF-8, and each has one line after the heading.
+  claim is_utf8(result) and lines_in(result).size == 1 + vocabulary.size() - byte_tokens
 
   var text = "{heading(vocabulary.size())}\n"
   for id in byte_tokens..vocabulary.size() {
-    invariant text == joined(lines_of(vocabulary, id - byte_tokens))
+    invariant text == joined(lines_of(vocabulary, id - byte_tokens, :readable))
 
-    text.add("{token_line(vocabulary, id)}\n")
+    text.add("{token_line(vocabulary, id, :readable)}\n")
   }
 
   text
@@ -166,13 +257,16 @@ pub const start_size = 32
 pub fn check_start(start: [u8]) {
   // What was saved gets past this.
   claim every saved: Vocabulary {
-    if start.is_prefix_of(written(saved)) and start.size >= min(start_size, written(saved).size) {
-      succeeds
+    every style: Style {
+      file = written(saved, style)
+      if start.is_prefix_of(file) and start.size >= min(start_size, file.size) { succeeds }
     }
   }
 
-  prove every saved: Vocabulary { written(saved).starts_with("bpe vocabulary of ") } by {
-    file_starts_with_heading(saved)
+  prove every saved: Vocabulary {
+    every style: Style { written(saved, style).starts_with("bpe vocabulary of ") }
+  } by {
+    file_starts_with_heading(saved, style)
   }
 
   if not (start.strip_prefix("\u{feff}") else start).starts_with("bpe vocabulary of ") {
@@ -209,9 +303,9 @@ fn parse_pair(line: [u8]) -> Pair? {
 fn special_part(line: [u8]) -> [u8]? {
   claim every saved: Vocabulary {
     every id in byte_tokens..saved.size() {
-      if line == line_for(saved, id) {
+      if is_line_for(line, saved, id) {
         if result is some(quoted) {
-          id >= saved.first_special() and quoted == quoted_of(saved.spellings[id])
+          id >= saved.first_special() and is_quoted(quoted, saved.spellings[id])
         } else {
           id < saved.first_special()
         }
@@ -222,7 +316,7 @@ fn special_part(line: [u8]) -> [u8]? {
   (_, rest) = line.cut(' ')
   prove every saved: Vocabulary {
     every id in byte_tokens..saved.size() {
-      if line == line_for(saved, id) { rest is some(after) and is_rest_of(after, saved, id) }
+      if is_line_for(line, saved, id) { rest is some(after) and is_rest_of(after, saved, id) }
     }
   }
 
@@ -231,7 +325,7 @@ fn special_part(line: [u8]) -> [u8]? {
 
 fn parse_quoted(quoted: [u8]) -> List<u8>? {
   claim every text: List<u8> {
-    if quoted == quoted_of(text) { result == text }
+    if is_quoted(quoted, text) { result == text }
   }
 
   unescape(try (try quoted.strip_prefix("\"")).strip_suffix("\""))
@@ -243,32 +337,33 @@ fn add_line(edit vocabulary: Vocabulary, line: [u8], number: Int) {
   claim if succeeds {
     vocabulary.size() == old vocabulary.size() + 1
       and is_start_of(old vocabulary, vocabulary)
-      and line == line_for(vocabulary, old vocabulary.size())
+      and is_line_for(line, vocabulary, old vocabulary.size())
   }
 
   claim every saved: Vocabulary {
     if is_start_of(old vocabulary, saved)
         and old vocabulary.size() < saved.size()
-        and line == line_for(saved, old vocabulary.size()) {
+        and is_line_for(line, saved, old vocabulary.size()) {
       succeeds and is_start_of(vocabulary, saved)
     }
   }
 
   id = vocabulary.size()
   prove every saved: Vocabulary {
-    if id < saved.first_special() and line == line_for(saved, id) {
+    if id < saved.first_special() and is_line_for(line, saved, id) {
       pair = saved.merges[id - byte_tokens]
       has_number(line, 1, pair.left) and has_number(line, 2, pair.right)
     }
   } by {
-    line_has_pair(id, saved.merges[id - byte_tokens], saved.spellings[id])
+    line_has_pair(id, saved.merges[id - byte_tokens], escapes_of(saved.spellings[id], :readable))
+    line_has_pair(id, saved.merges[id - byte_tokens], escapes_of(saved.spellings[id], :ascii))
   }
 
   if special_part(line) is some(quoted) {
     bad_special = InvalidLine { number, reason: "the id or the text of the special token is wrong" }
     text = parse_quoted(quoted) else fail bad_special
     vocabulary.add_special(text) catch e { fail InvalidLine { number, reason: e.message } }
-    if line != token_line(vocabulary, id) { fail bad_special }
+    if not is_token_line(line, vocabulary, id) { fail bad_special }
     return
   }
 
@@ -276,15 +371,15 @@ fn add_line(edit vocabulary: Vocabulary, line: [u8], number: Int) {
   _ = vocabulary.add_merge(pair) catch e { fail InvalidLine { number, reason: e.message } }
 
   // This also stops a short file from doubling a token's size until memory runs out.
-  if line != token_line(vocabulary, id) {
+  if not is_token_line(line, vocabulary, id) {
     fail InvalidLine { number, reason: "the id or the bytes don't match the merge" }
   }
 }
 
 pub fn parse(bytes: [u8]) -> Vocabulary {
-  // What was saved is accepted, and reads back as the same vocabulary.
+  // What was saved, in either style, is accepted, and reads back as the same vocabulary.
   claim every saved: Vocabulary {
-    if bytes == written(saved) {
+    if is_saved_as(saved, bytes) {
       succeeds
         and result.merges == saved.merges
         and result.specials.texts == saved.specials.texts
@@ -292,17 +387,16 @@ pub fn parse(bytes: [u8]) -> Vocabulary {
     }
   }
 
-  // Nothing else is accepted: every line is the one that would be saved, and none is missing.
-  claim if succeeds {
-    lines_in(bytes) == lines_of(result, result.size() - byte_tokens)
-  }
+  // Nothing else is accepted: every line is its token's in one of the styles, and none is missing.
+  claim if succeeds { are_lines_of(lines_in(bytes), result) }
 
   // These stay bytes, since a lossy conversion would make a damaged one look like U+FFFD.
   lines = (bytes.strip_prefix("\u{feff}") else bytes).lines()
   prove every saved: Vocabulary {
-    if bytes == written(saved) { are_lines_of(lines, saved) }
+    if is_saved_as(saved, bytes) { are_lines_of(lines, saved) }
   } by {
-    file_has_its_lines(saved)
+    file_has_its_lines(saved, :readable)
+    file_has_its_lines(saved, :ascii)
   }
 
   size = parse_heading(lines.first() else "") else fail bad_heading
@@ -310,9 +404,12 @@ pub fn parse(bytes: [u8]) -> Vocabulary {
   var vocabulary = Vocabulary.new()
   for index in 1..lines.size {
     invariant vocabulary.size() == byte_tokens + index - 1 and vocabulary.size() <= size
-    invariant every done in 1..index { lines[done] == line_for(vocabulary, byte_tokens + done - 1) }
+    invariant every done in 1..index {
+      is_line_for(lines[done], vocabulary, byte_tokens + done - 1)
+    }
+
     invariant every saved: Vocabulary {
-      if bytes == written(saved) { is_start_of(vocabulary, saved) }
+      if is_saved_as(saved, bytes) { is_start_of(vocabulary, saved) }
     }
 
     number = index + 1

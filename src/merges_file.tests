@@ -5,7 +5,7 @@ const example = """
   256 32 116 " t"
   257 256 34 " t\\""
   258 10 92 "\\n\\\\"
-  259 195 169 "\\xc3\\xa9"
+  259 195 169 "é"
 
   """
 
@@ -45,7 +45,7 @@ test "a bad file is refused at the line that's wrong" {
 }
 
 const with_specials = example.replace("260 tokens", "262 tokens")
-  + "260 special \"<|end|>\"\n261 special \" \\\"\\r\\n\\xc3\\xa9\"\n"
+  + "260 special \"<|end|>\"\n261 special \" \\\"\\r\\né\"\n"
 
 test "special tokens follow the merges, escaped like other tokens" {
   var vocabulary = parse(example)
@@ -88,10 +88,96 @@ test "a bad special token is refused, and so is a merge after one" {
     `257 special "\x61"`,
     `257 special "\xg0"`,
     `257 special "\q"`,
-    `257 special "é"`,
+    `257 special "é\xc3\xa9"`,
+    `257 special "\xC3\xA9"`,
+    `257 special "\é"`,
+    "257 special \"\u{a0}\"",
+    "257 special \"\u{2028}\"",
   ] {
     expect refusal(start + line) == "3: the id or the text of the special token is wrong"
   }
+}
+
+fn shown(bytes: [u8]) -> Text { escape(bytes, :readable) }
+
+test "a whole character is written as itself, even beside part of another" {
+  expect shown("é认😀") == "é认😀"
+  expect shown("東京".bytes[2..]) == `\xb1京`
+  expect shown("東京".bytes[..5]) == `東\xe4\xba`
+  expect shown(concat(["😀".bytes[..3], "é", "é".bytes[..1], "a"])) == `\xf0\x9f\x98é\xc3a`
+  expect shown("é\t\n\r\\'\"\0\u{7f} ~") == `é\t\n\r\\\'\"\x00\x7f ~`
+}
+
+test "overlong forms, surrogates and anything above U+10FFFF aren't characters" {
+  expect shown([0xc1, 0xbf]) == `\xc1\xbf`
+  expect shown([0xe0, 0x9f, 0xbf]) == `\xe0\x9f\xbf`
+  expect shown([0xf0, 0x8f, 0xbf, 0xbf]) == `\xf0\x8f\xbf\xbf`
+  expect shown([0xed, 0xa0, 0x80, 0xed, 0xbf, 0xbf]) == `\xed\xa0\x80\xed\xbf\xbf`
+  expect shown([0xf4, 0x90, 0x80, 0x80]) == `\xf4\x90\x80\x80`
+  expect shown([0xf5, 0x80, 0x80, 0x80]) == `\xf5\x80\x80\x80`
+
+  neighbors = "\u{7ff}\u{800}\u{d7ff}\u{e000}\u{ffff}\u{10000}\u{10ffff}"
+  expect shown(neighbors) == neighbors
+}
+
+test "characters that can't be seen stay escaped, and their neighbors don't" {
+  expect shown("\u{80}\u{a0}") == `\xc2\x80\xc2\xa0`
+  expect shown("\u{2000}\u{200f}") == `\xe2\x80\x80\xe2\x80\x8f`
+  expect shown("\u{2028}\u{202f}") == `\xe2\x80\xa8\xe2\x80\xaf`
+  expect shown("\u{feff}") == `\xef\xbb\xbf`
+
+  neighbors = "\u{a1}\u{1fff}\u{2010}\u{2027}\u{2030}\u{fefe}\u{ff00}"
+  expect shown(neighbors) == neighbors
+}
+
+test "a file with every byte above 127 escaped still reads, and so does one with both kinds of line" {
+  saved = parse(with_specials)
+  for older in [
+    with_specials.replace("é", `\xc3\xa9`),
+    with_specials.replace(`"é"`, `"\xc3\xa9"`),
+  ] {
+    expect parse(older).merges == saved.merges and parse(older).spellings == saved.spellings
+  }
+}
+
+test "a merge is refused if it shows another character, a hidden one or only some" {
+  start = "bpe vocabulary of 258 tokens\n256 195 169 \"é\"\n"
+  expect refusal(start + `257 256 256 "éé"`) == "accepted"
+  for line in [
+    `257 256 256 "éè"`,
+    `257 256 256 "é"`,
+    `257 256 256 "é\xc3\xa9"`,
+    `257 256 195 "éé"`,
+    "257 194 160 \"\u{a0}\"",
+  ] {
+    expect refusal(start + line) == "3: the id or the bytes don't match the merge"
+  }
+}
+
+// Slices of this start and end inside characters of each size, and cover each way to write a byte.
+const mixed = "é\n京\u{85}\"😀\u{2028}\\xe9\u{fffd}\r\u{feff}"
+
+test "tokens that start or end anywhere in a text read back, in either style" (
+  cuts: List<(u8, u8)>,
+  style: Style,
+) {
+  text = cuts.first_items(4).flat_map(((skipped, size)) => {
+    copy mixed.bytes[Int(skipped) % mixed.size..].first_items(1 + Int(size) % 8)
+  })
+
+  if text.is_empty() { return }
+
+  var vocabulary = Vocabulary.new(), last = Id(text[0])
+  for byte in text[1..] {
+    last = vocabulary.add_merge(Pair { left: last, right: byte })
+  }
+
+  vocabulary.add_special(text)
+
+  var file = "{heading(vocabulary.size())}\n"
+  for id in byte_tokens..vocabulary.size() { file.add("{token_line(vocabulary, id, style)}\n") }
+  expect file.count("\n") == 1 + text.size
+  expect parse(file).merges == vocabulary.merges and parse(file).spellings == vocabulary.spellings
 }
 
 test "a line that isn't UTF-8 is refused" {

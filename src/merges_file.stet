@@ -157,7 +157,7 @@ fn escape(spelling: [u8], style: Style) -> Text {
   var text = "", start = 0, at = 0
   while at < spelling.size {
     if shown_character(spelling[at..]) is some(shown) {
-      text.add(codec.escape_bytes(spelling[start..at]))
+      if start < at { text.add(codec.escape_bytes(spelling[start..at])) }
       text.add(shown)
       at += shown.size
       start = at

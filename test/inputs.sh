@@ -92,6 +92,12 @@ check 0 ": > other; $bpe encode -m merges long other -o /dev/fd/3 3>> other;
 check 0 "$bpe encode -m merges long in -o saved && $bpe encode -m merges long other in > other &&
   cmp saved other"
 
+# --end-with still adds an end for it.
+"$PROGRAM" train text --vocab-size 260 --special END -o with_end 2> err
+printf '257\n258\n259\n259\n' > ended
+check 0 "printf 'low low' > short && $bpe encode -m with_end short other --end-with END > other &&
+  cmp ended other"
+
 original=merges
 for command in encode decode; do
   check_outputs "$bpe $command ids %s -m in"

@@ -148,16 +148,30 @@ fn shown_character(bytes: [u8]) -> Str? {
   }
 }
 
+fn escape_all(bytes: [u8]) -> Text {
+  claim result == escapes_of(bytes, :ascii)
+
+  codec.escape_bytes(bytes)
+}
+
 fn escape(spelling: [u8], style: Style) -> Text {
   claim result == escapes_of(spelling, style)
 
-  if style is :ascii or spelling.is_ascii() { return codec.escape_bytes(spelling) }
+  proof ascii_is_escaped(spelling)
+  if style is :ascii or spelling.is_ascii() { return escape_all(spelling) }
 
   // The bytes from `start` to `at` are waiting to be escaped.
   var text = "", start = 0, at = 0
   while at < spelling.size {
+    invariant 0 <= start <= at <= spelling.size
+    invariant is_escaped_up_to(text, spelling, start, at)
+
+    proof escaping_goes_on(text, spelling, start, at)
+    spec before = text.bytes
     if shown_character(spelling[at..]) is some(shown) {
-      if start < at { text.add(codec.escape_bytes(spelling[start..at])) }
+      if start < at { text.add(escape_all(spelling[start..at])) }
+      prove text == before + escapes_of(spelling[start..at], :ascii)
+      prove shown == spelling[at..at + utf8_width(spelling[at])]
       text.add(shown)
       at += shown.size
       start = at
@@ -166,7 +180,7 @@ fn escape(spelling: [u8], style: Style) -> Text {
     }
   }
 
-  text.add(codec.escape_bytes(spelling[start..]))
+  text.add(escape_all(spelling[start..]))
   text
 }
 
@@ -176,6 +190,10 @@ fn unescape_first(escapes: [u8]) -> (u8, Size)? {
     if escapes.starts_with(escaped(byte)) {
       result is some((found, size)) and found == byte and size == escaped(byte).size
     }
+  }
+
+  claim if escapes.size > 0 and escapes[0] >= 128 {
+    result is some((found, size)) and found == escapes[0] and size == 1
   }
 
   match escapes {
@@ -197,12 +215,19 @@ fn unescape(escapes: [u8]) -> List<u8>? {
     }
   }
 
+  prove every original: List<u8> {
+    every style: Style {
+      if escapes == escapes_of(original, style) { stands_for(escapes, original) }
+    }
+  } by {
+    escapes_stand_for(original, style)
+  }
+
   var text = List<u8>(), rest = escapes
   while not rest.is_empty() {
     invariant every original: List<u8> {
-      if escapes == original.flat_map(byte => escaped(byte)) {
-        text.is_prefix_of(original)
-          and rest == original[text.size..].flat_map(byte => escaped(byte))
+      if stands_for(escapes, original) {
+        text.is_prefix_of(original) and stands_for(rest, original[text.size..])
       }
     }
 
@@ -229,6 +254,7 @@ fn is_token_line(line: [u8], vocabulary: Vocabulary, id: Int) -> Bool {
   require byte_tokens <= id < vocabulary.size()
   claim result == is_line_for(line, vocabulary, id)
 
+  proof ascii_line_has_one_style(vocabulary, id)
   line == token_line(vocabulary, id, if line.is_ascii() { :ascii } else { :readable })
 }
 
@@ -238,6 +264,7 @@ pub fn write(vocabulary: Vocabulary) -> Text {
   // Whatever bytes the tokens have, the file is UTF-8, and each has one line after the heading.
   claim is_utf8(result) and lines_in(result).size == 1 + vocabulary.size() - byte_tokens
 
+  proof file_has_its_lines(vocabulary, :readable)
   var text = "{heading(vocabulary.size())}\n"
   for id in byte_tokens..vocabulary.size() {
     invariant text == joined(lines_of(vocabulary, id - byte_tokens, :readable))

@@ -33,6 +33,105 @@ spec fn is_printable(line: [u8]) -> Bool {
   is_utf8(line) and every byte in line { byte >= ' ' }
 }
 
+// Whether these are the bytes of `original` in turn, each escaped or, above 127, as itself.
+spec fn stands_for(escapes: [u8], original: [u8]) -> Bool {
+  decreases original.size
+
+  if original.size == 0 { return escapes.size == 0 }
+  first = if escapes.size > 0 and escapes[0] >= 128 { [original[0]] } else { escaped(original[0]) }
+  escapes.starts_with(first) and stands_for(escapes[first.size..], original[1..])
+}
+
+proof fn high_bytes_stand_for_themselves(high: [u8], escapes: [u8], original: [u8]) {
+  require stands_for(escapes, original), every byte in high { byte >= 128 }
+  claim stands_for(high + escapes, high + original)
+  decreases high.size
+
+  if high.size > 0 {
+    high_bytes_stand_for_themselves(high[1..], escapes, original)
+    prove (high + escapes)[1..] == high[1..] + escapes
+    prove (high + original)[1..] == high[1..] + original
+  }
+}
+
+proof fn escapes_stand_for(original: [u8], style: Style) {
+  claim stands_for(escapes_of(original, style), original)
+  decreases original.size
+
+  if style is :readable and starts_shown(original) {
+    size = utf8_width(original[0])
+    escapes_stand_for(original[size..], style)
+    high_bytes_stand_for_themselves(
+      original[..size],
+      readable_of(original[size..]),
+      original[size..],
+    )
+    prove original == original[..size] + original[size..]
+  } else if original.size > 0 {
+    escapes_stand_for(original[1..], style)
+    prove original == [original[0]] + original[1..]
+    prove escapes_of(original, style) == escaped(original[0]) + escapes_of(original[1..], style)
+    prove escapes_of(original, style)[escaped(original[0]).size..]
+      == escapes_of(original[1..], style)
+  }
+}
+
+// Whether `text` is right for the bytes before `start`, and none from there to `at` is shown.
+spec fn is_escaped_up_to(text: [u8], spelling: [u8], start: Int, at: Int) -> Bool {
+  require 0 <= start <= at <= spelling.size
+
+  text + escapes_of(spelling[start..at], :ascii) + readable_of(spelling[at..])
+    == readable_of(spelling)
+}
+
+proof fn escaping_goes_on(text: [u8], spelling: [u8], start: Int, at: Int) {
+  require 0 <= start <= at < spelling.size, is_escaped_up_to(text, spelling, start, at)
+
+  spec end = at + utf8_width(spelling[at])
+  spec waiting = escapes_of(spelling[start..at], :ascii)
+  claim if starts_shown(spelling[at..]) {
+    end <= spelling.size
+      and is_escaped_up_to(text + waiting + spelling[at..end], spelling, end, end)
+  } else {
+    is_escaped_up_to(text, spelling, start, at + 1)
+  }
+
+  if starts_shown(spelling[at..]) {
+    prove readable_of(spelling[at..]) == spelling[at..end] + readable_of(spelling[end..])
+  } else {
+    prove spelling[start..at + 1] == spelling[start..at] + [spelling[at]]
+    prove readable_of(spelling[at..]) == escaped(spelling[at]) + readable_of(spelling[at + 1..])
+  }
+}
+
+// The styles differ only where a character is shown.
+proof fn ascii_is_escaped(spelling: [u8]) {
+  claim if (every byte in spelling { byte < 128 })
+      or (every byte in readable_of(spelling) { byte < 128 }) {
+    readable_of(spelling) == escapes_of(spelling, :ascii)
+  }
+
+  decreases spelling.size
+
+  if starts_shown(spelling) {
+    prove readable_of(spelling)[0] == spelling[0]
+  } else if spelling.size > 0 {
+    ascii_is_escaped(spelling[1..])
+    prove spelling == [spelling[0]] + spelling[1..]
+    prove readable_of(spelling)[escaped(spelling[0]).size..] == readable_of(spelling[1..])
+  }
+}
+
+proof fn ascii_line_has_one_style(saved: Vocabulary, id: Int) {
+  require byte_tokens <= id < saved.size()
+  claim every byte in line_for(saved, id, :ascii) { byte < 128 }
+  claim if every byte in line_for(saved, id, :readable) { byte < 128 } {
+    line_for(saved, id, :readable) == line_for(saved, id, :ascii)
+  }
+
+  ascii_is_escaped(saved.spellings[id])
+}
+
 proof fn word_ends_at_space(word: [u8], rest: [u8]) {
   require word.size > 0, every byte in word { byte > ' ' }
   claim (word + " " + rest).word_list() == [word] + rest.word_list()

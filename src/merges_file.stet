@@ -254,6 +254,7 @@ fn is_token_line(line: [u8], vocabulary: Vocabulary, id: Int) -> Bool {
   require byte_tokens <= id < vocabulary.size()
   claim result == is_line_for(line, vocabulary, id)
 
+  // A readable line that shows no character is the same as the ASCII one.
   proof ascii_line_has_one_style(vocabulary, id)
   line == token_line(vocabulary, id, if line.is_ascii() { :ascii } else { :readable })
 }
@@ -382,6 +383,7 @@ fn add_line(edit vocabulary: Vocabulary, line: [u8], number: Int) {
       has_number(line, 1, pair.left) and has_number(line, 2, pair.right)
     }
   } by {
+    // The numbers come before the quotes, so they read alike in both styles.
     line_has_pair(id, saved.merges[id - byte_tokens], escapes_of(saved.spellings[id], :readable))
     line_has_pair(id, saved.merges[id - byte_tokens], escapes_of(saved.spellings[id], :ascii))
   }

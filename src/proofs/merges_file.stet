@@ -42,18 +42,6 @@ spec fn stands_for(escapes: [u8], original: [u8]) -> Bool {
   escapes.starts_with(first) and stands_for(escapes[first.size..], original[1..])
 }
 
-proof fn high_bytes_stand_for_themselves(high: [u8], escapes: [u8], original: [u8]) {
-  require stands_for(escapes, original), every byte in high { byte >= 128 }
-  claim stands_for(high + escapes, high + original)
-  decreases high.size
-
-  if high.size > 0 {
-    high_bytes_stand_for_themselves(high[1..], escapes, original)
-    prove (high + escapes)[1..] == high[1..] + escapes
-    prove (high + original)[1..] == high[1..] + original
-  }
-}
-
 proof fn escapes_stand_for(original: [u8], style: Style) {
   claim stands_for(escapes_of(original, style), original)
   decreases original.size
@@ -61,18 +49,9 @@ proof fn escapes_stand_for(original: [u8], style: Style) {
   if style is :readable and starts_shown(original) {
     size = utf8_width(original[0])
     escapes_stand_for(original[size..], style)
-    high_bytes_stand_for_themselves(
-      original[..size],
-      readable_of(original[size..]),
-      original[size..],
-    )
-    prove original == original[..size] + original[size..]
   } else if original.size > 0 {
     escapes_stand_for(original[1..], style)
     prove original == [original[0]] + original[1..]
-    prove escapes_of(original, style) == escaped(original[0]) + escapes_of(original[1..], style)
-    prove escapes_of(original, style)[escaped(original[0]).size..]
-      == escapes_of(original[1..], style)
   }
 }
 
@@ -95,13 +74,6 @@ proof fn escaping_goes_on(text: [u8], spelling: [u8], start: Int, at: Int) {
   } else {
     is_escaped_up_to(text, spelling, start, at + 1)
   }
-
-  if starts_shown(spelling[at..]) {
-    prove readable_of(spelling[at..]) == spelling[at..end] + readable_of(spelling[end..])
-  } else {
-    prove spelling[start..at + 1] == spelling[start..at] + [spelling[at]]
-    prove readable_of(spelling[at..]) == escaped(spelling[at]) + readable_of(spelling[at + 1..])
-  }
 }
 
 // The styles differ only where a character is shown.
@@ -113,13 +85,7 @@ proof fn ascii_is_escaped(spelling: [u8]) {
 
   decreases spelling.size
 
-  if starts_shown(spelling) {
-    prove readable_of(spelling)[0] == spelling[0]
-  } else if spelling.size > 0 {
-    ascii_is_escaped(spelling[1..])
-    prove spelling == [spelling[0]] + spelling[1..]
-    prove readable_of(spelling)[escaped(spelling[0]).size..] == readable_of(spelling[1..])
-  }
+  if spelling.size > 0 and not starts_shown(spelling) { ascii_is_escaped(spelling[1..]) }
 }
 
 proof fn ascii_line_has_one_style(saved: Vocabulary, id: Int) {

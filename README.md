@@ -33,6 +33,18 @@ Ids 0 to 255 are the bytes, and count toward `--vocab-size`. The merges are list
 
 It exits with 1 if it finds a file damaged or can't read or write one, and with 2 for a wrong command line, or if `-o` or standard output would change one of its inputs. A file of ids has no header or checksum, so `decode` may not notice that one is cut short, or that it's given the wrong format or merges.
 
+## Tokens that aren't English
+The merges are UTF-8, so you can read them and search them for words:
+
+    $ printf '京京京 東京' | ./bpe train --vocab-size 264 | tail -n 4
+    vocabulary: 264 tokens, from 8 merges
+    260 259 157 " \xe6\x9d"
+    261 260 177 " 東"
+    262 261 257 " 東京"
+    263 258 257 "京京京"
+
+Bytes that aren't a whole character within their token stay as `\x..`, and so do U+0080 to U+00A0, U+2000 to U+200F, U+2028 to U+202F and U+FEFF, which can't be seen or upset an editor. Older merges, with every byte above 127 as `\x..`, still give the same ids.
+
 ## A folder of documents
 A special token is one id wherever its text occurs, even inside a word, and training learns nothing from it. Special tokens come right after the merges, and count toward `--vocab-size`. This turns a folder into one u16 file, with an end after each document:
 
@@ -63,7 +75,7 @@ Words are never cut, but `--max-token-bytes` keeps a long one from making huge t
 **Proved,** for any input, whenever the call returns. That no call panics or runs forever isn't proved.
 - **The round trip.** For any files, any vocabulary and any format that has room for its ids, decoding accepts what encoding wrote for each file in turn. It gives back their exact bytes, with nothing added but the text of `--end-with` after each, unless a read or a write fails. With `--skip-special` it gives the bytes of just the ids that aren't special.
 - **Special tokens.** The special text that starts first is found, then the longest, and the search goes on after it, wherever a block of the file ends. Each one that's found becomes its id, and no word gives a special id. No word that's tokenized or trained on holds a special text that's looked for. With `--plain`, the ids are those of the merges alone, and none is special.
-- **Saved merges.** They're accepted, however long their tokens are, and read back as the same vocabulary, with the same special tokens. A file is accepted only if it has exactly the lines that its vocabulary would be saved as.
+- **Saved merges.** Whatever bytes the tokens have, the file is valid UTF-8, with a heading and one line for each merge or special token, and it shows just the characters that NOTES.md says. It's accepted, however long its tokens are, and reads back as the same vocabulary, with the same special tokens. So does the older form, with every byte above 127 as `\x..`. A file is accepted only if it has exactly its vocabulary's lines, each in one of those two forms. A special token's line has nothing to check its text against, so one that's changed to another valid text is read as that.
 - **Words.** Words end where NOTES.md says, and never inside a UTF-8 character, unless a special text starts or ends there. A file has the same words in blocks as it has whole, in training and in encoding.
 - **Tokenizing.** In each word, the merge with the lowest rank is applied first, and the leftmost pair among equals, until no merge applies.
 - **The cache.** A cached word gets exactly the ids that fresh tokenizing gives, and the cache never has more entries than allowed.

@@ -72,17 +72,26 @@ Encoding 60 MB took 1.4 s as one file, with or without three special tokens, and
 Words are never cut, but `--max-token-bytes` keeps a long one from making huge tokens. On 1 MB of random A, C, G and T on one line, learning 32,000 tokens took 0.6 s and 75 MB, and wrote 2.6 MB of merges. Encoding 24 bytes with those took 13 MB. With the limit raised to the line's length, the same training takes 1.8 GB and writes 590 MB.
 
 ## What's proved, and what's tested
-**Proved,** for any input, whenever the call returns. That no call panics or runs forever isn't proved.
-- **The round trip.** For any files, any vocabulary and any format that has room for its ids, decoding accepts what encoding wrote for each file in turn. It gives back their exact bytes, with nothing added but the text of `--end-with` after each, unless a read or a write fails. With `--skip-special` it gives the bytes of just the ids that aren't special.
-- **Special tokens.** The special text that starts first is found, then the longest, and the search goes on after it, wherever a block of the file ends. Each one that's found becomes its id, and no word gives a special id. No word that's tokenized or trained on holds a special text that's looked for. With `--plain`, the ids are those of the merges alone, and none is special.
-- **Saved merges.** Whatever bytes the tokens have, the file is valid UTF-8, with a heading and one line for each merge or special token, and it shows just the characters that NOTES.md says. It's accepted, however long its tokens are, and reads back as the same vocabulary, with the same special tokens. So does the older form, with every byte above 127 as `\x..`. A file is accepted only if it has exactly its vocabulary's lines, each in one of those two forms. A special token's line has nothing to check its text against, so one that's changed to another valid text is read as that.
-- **Words.** Words end where NOTES.md says, and never inside a UTF-8 character, unless a special text starts or ends there. A file has the same words in blocks as it has whole, in training and in encoding.
+**Proved,** for any input, within the limits that follow this list:
+- **The round trip.** Decoding what was encoded gives back the exact bytes, file after file, with nothing added but the text of `--end-with` after each. That holds for any vocabulary, in any format that has room for its ids, unless a read or a write fails. `--skip-special` leaves out the special tokens and nothing else.
+- **Special tokens.** The special text that starts first is found, or the longest if several start there, and the search goes on after it. Each one that's found becomes its id, and nothing else in the input gives a special id. Training learns nothing from a special text. With `--plain`, the ids are those of the merges alone, and none is special.
+- **Saved merges.** Whatever bytes the tokens have, the file is valid UTF-8, with a heading and one line for each merge or special token. It shows just the characters that NOTES.md says. It reads back as the same vocabulary, and so does the older form, with every byte above 127 as `\x..`.
+- **Damaged merges.** A file is refused unless it has as many tokens as its heading says, and each line is just as `train` writes it, or used to, apart from its line ending. An edit that leaves a valid file isn't noticed, such as changing a special token's text.
+- **Words.** Words end where NOTES.md says, and never inside a UTF-8 character, unless a special text starts or ends there. Reading a large file in blocks changes none of its words or special texts.
 - **Tokenizing.** In each word, the merge with the lowest rank is applied first, and the leftmost pair among equals, until no merge applies.
 - **The cache.** A cached word gets exactly the ids that fresh tokenizing gives, and the cache never has more entries than allowed.
-- **Training.** No learned token is longer than the limit. Each merge is of the most frequent pair that fits it, in all the words read, and a tie goes to the pair whose bytes sort first. Training stops early only when no pair that fits is left, and blames the limit just when a longer pair is. It never learns two tokens that are spelled alike, so with one limit, the same words give the same merges in any order. src/training_rule.stet has the rule.
-- **Vocabularies.** None, whether learned or loaded, merges a pair twice, and each merged token's id is greater than the ids of both its parts. The special tokens have the ids right after the last merge, and none is empty or repeated.
+- **Training.** No learned token is longer than `--max-token-bytes`. Of the pairs that fit that limit, the most frequent is merged next, and a tie goes to the pair whose bytes sort first. Training stops early only when no pair that fits is left, and gives the true reason. No two learned tokens have the same bytes. With the same options, the same words give the same merges, whatever order the words come in. src/training_rule.stet has the rule.
+- **Vocabularies.** No vocabulary, learned or loaded, merges a pair twice, and each merged token's id is greater than the ids of both its parts. The special tokens have the ids right after the last merge, and none is empty or repeated.
 
-**Where the proofs stop.** They cover one pass over one input (src/passes.stet), which is taken not to change while it's read, and they end with the pass's own record of what it has written. That the output has those bytes and no others, that each command passes on the right files and options, that `train` and `encode` read every file named, in order, that `encode` adds the end after each, and that `train` saves the special tokens that were given, within `--vocab-size`, are only tested. So is the table of which bytes are letters, digits, marks and whitespace, which the rule for words shares with the code.
+**Where the proofs stop.**
+- They say that an answer is right, but not that one comes. A run could still crash, run out of memory or be very slow.
+- They assume that no input changes while it's read. If one is rewritten during a run, the run may use a mix of the old and new text without warning.
+- They cover the work on each input (src/passes.stet), and not the commands around it (src/main.stet). So it's only tested that:
+  - each command reads the files that you name, in order, and uses the merges and the options that you give
+  - the output has the bytes that were worked out, and no others
+  - `encode` adds the id for `--end-with` after each file
+  - `train` saves the special tokens that you give, within `--vocab-size`.
+- Which bytes count as letters, digits, marks and whitespace is only tested too.
 
 **Checked by the compiler:** files are only written through the save that `-o` uses.
 

@@ -488,6 +488,18 @@ test "a missing input leaves the old output alone" with scenarios {
   })
 }
 
+const leftover = ".out.19f79b1921bbcfff.saving~"
+
+test "an unfinished save can be read, unless the output goes where it was going" with scenarios {
+  with_tool(() => {
+    write_file(leftover, "257\n258\n")
+    run = run_command("decode {leftover} -m merges -o out")
+    expect run.exit_code == 2 and run.stdout == "" and run.stderr.contains("unfinished save")
+    expect read_file("out") is none
+    expect run_command("decode {leftover} -m merges") == CommandResult { stdout: "low low" }
+  })
+}
+
 test "a wrong command line exits with 2 and changes nothing" with scenarios {
   with_tool(() => {
     for arguments in [

@@ -10,7 +10,7 @@
 4. The cache stays within the entries and the memory that I allowed it.
 5. Training never learns a token longer than my limit. The same corpus, special tokens and limit always give the same merges: the most frequent pair that fits is next, and a tie goes to the pair whose bytes sort first.
 6. No pair is merged twice, and a merged token's id is greater than the ids of both its parts.
-7. A run that fails never leaves me half an output file, and if one of my files can't be read, `-o` saves nothing. No run changes a file that I named or redirected as its input, however many there are, whether it writes by `-o` or to standard output.
+7. A run that fails never leaves me half an output file, and if one of my files can't be read, `-o` saves nothing. No run changes or removes a file that I named or redirected as its input, however many there are, whether it writes by `-o` or to standard output.
 8. Merges that I've already saved give the same ids as before, including those that have every byte above 127 as `\x..`.
 9. A special id appears exactly where its text was found or `--end-with` put it, however large the file. With `--plain`, no input can produce one.
 10. Training learns nothing from a special text in the corpus.
@@ -48,4 +48,4 @@ Rule 7's first sentence is about `-o`, since standard output is written as it's 
 - The hit rate is the share of all words that were found in the cache. With no words it's 0.0%.
 - `encode` has one cache and one report for all its files. Special ids count as tokens but not as words, and the bytes are those that were read. The report says that the input is empty only if no byte was read. If the merges have special tokens, its last line always counts those found and added.
 - K, M and G in `--cache-memory` are powers of 1,024.
-- A run that's killed may leave a hidden temporary file beside its output, which the next save to that name removes.
+- A run that's killed may leave a hidden temporary file beside its output, which the next save to that name removes. If that file is an input or the merges, whether it's named, reached by a symbolic link or redirected, the run calls it an unfinished save and exits with 2, and writes and removes nothing. It can be read when the output goes elsewhere, or through a hard link, which outlives it. Two outputs in one folder count as the same here if their names share about their first 220 bytes.

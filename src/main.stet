@@ -10,6 +10,7 @@ import ./merges_file
 import ./passes
 import ./specials { SpecialError, Specials }
 import ./training { Ending, MaxTokenBytes }
+import ./unfinished
 import ./vocabulary { Id, TokenCount, UnknownId, Vocabulary, byte_tokens }
 import ./word_cache { Budget, MaxEntries }
 import ./word_counts { Corpus }
@@ -130,6 +131,10 @@ fn choose_output(out: cli.File?, inputs: [cli.File?]) -> Path? {
     // Some outputs are written as they're ready, so this can't wait until each input is opened.
     if inputs.any(input => would_replace(file.path(), input?.path())) {
       fail Misuse { reason: "--out is one of the inputs" }
+    }
+
+    if inputs.any(input => unfinished.is_save_to(file.path(), input?.path() else "/dev/stdin")) {
+      fail Misuse { reason: "one of the inputs is an unfinished save to --out" }
     }
 
     return file.path()

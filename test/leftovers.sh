@@ -6,6 +6,7 @@ export LC_ALL=C
 
 printf 'low low lower' | "$PROGRAM" train --vocab-size 259 -o merges 2> err
 printf '257\n258\n' > ids  # This is a text too.
+ln -s /dev/stdout to_stdout
 mkfifo pipe4 pipe5 pipe6
 
 failures=0
@@ -58,9 +59,9 @@ check_line() {
   # It gives the same as a copy of it does.
   cp "$1" "$leftover"
   (leftover=$1 out=expected; sh -c "$2" 2> err)
-  for out in work/other/out work/ou work/out2 work/out.txt work/folder/ou /dev/stdout; do
+  for out in work/other/out work/ou work/out2 work/out.txt work/folder/ou /dev/stdout to_stdout; do
     sh -c "$2" > printed 2> err || fail "$2, to $out" "was refused"
-    [ "$out" = /dev/stdout ] && out=printed
+    case $out in *stdout) out=printed; esac
     ! grep -q denied err || fail "$2, to $out" "$(cat err)"
     cmp -s "$out" expected && cmp -s "$1" "$leftover" || fail "$2, to $out" "didn't read it"
   done

@@ -488,6 +488,13 @@ test "a missing input leaves the old output alone" with scenarios {
   })
 }
 
+test "a missing input is named before anything is printed" with scenarios {
+  with_tool(() => {
+    expect run_command("encode corpus missing -m merges")
+      == CommandResult { exit_code: 1, stderr: "bpe: \"missing\": no such file or folder\n" }
+  })
+}
+
 const leftover = ".out.19f79b1921bbcfff.saving~"
 
 test "an unfinished save can be read, unless the output goes where it was going" with scenarios {
@@ -497,6 +504,14 @@ test "an unfinished save can be read, unless the output goes where it was going"
     expect run.exit_code == 2 and run.stdout == "" and run.stderr.contains("unfinished save")
     expect read_file("out") is none
     expect run_command("decode {leftover} -m merges") == CommandResult { stdout: "low low" }
+  })
+}
+
+test "an unfinished save that's gone isn't read as this run's own" with scenarios {
+  with_tool(() => {
+    run = run_command("encode corpus {leftover} -m merges -o out")
+    expect run.exit_code == 1 and run.stderr.contains(leftover)
+    expect read_file("out") is none
   })
 }
 

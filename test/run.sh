@@ -31,6 +31,15 @@ cmp out text
 expect_exit 1 "$PROGRAM" encode missing -m merges
 expect_text err 'no such file or folder'
 
+# A descriptor that wasn't passed is missing too, although the run will open one with its number.
+expect_exit 1 "$PROGRAM" encode text /dev/fd/4 -m merges -o new_ids 3<&- 4<&-
+expect_text err /dev/fd/4
+test ! -e new_ids
+
+cp merges saved
+expect_exit 1 "$PROGRAM" train /dev/fd/5 --vocab-size 259 -o saved 3<&- 4<&- 5<&-
+cmp saved merges
+
 # An input is never overwritten, whether it's named by a link or redirected.
 ln -s corpus link
 expect_exit 2 "$PROGRAM" train link --vocab-size 259 -o corpus

@@ -98,6 +98,43 @@ printf '257\n258\n259\n259\n' > ended
 check 0 "printf 'low low' > short && $bpe encode -m with_end short other --end-with END > other &&
   cmp ended other"
 
+# An input that's missing at the start is named, and nothing is written, whatever may come to have
+# its name or its descriptor during the run.
+ln -s new dangling
+closed='3<&- 4<&- 5<&- 6<&- 7<&- 8<&-'
+for missing in none new dangling .new.2138d5192571b731.saving~ /proc/self/fd/4 \
+  $(seq -f /dev/fd/%g 3 8)
+do
+  for line in \
+    "train long $missing --vocab-size 259" "encode long $missing -m merges" \
+    "decode $missing -m merges" "encode long -m $missing" "decode ids -m $missing"
+  do
+    for out in '' '-o new' '-o in' '-o /dev/fd/9'; do
+      rm -f new
+      check 1 "$bpe $line $out $closed 9> ninth; code=\$?;
+        test ! -e new -a ! -s printed -a ! -s ninth || exit 9; exit \$code" "\"$missing\""
+    done
+  done
+done
+
+# Pipes and descriptors that were passed are there.
+mkfifo pipe
+check 0 "$bpe encode in in in in -m merges -o saved && { cat in > pipe & } && cat in |
+  $bpe encode pipe /dev/stdin /dev/fd/4 /dev/fd/5 -m /dev/fd/3 -o other 3< merges 4< in 5<< END &&
+$(cat ids)
+END
+  cmp saved other"
+
+# A pipe that's standard output would give the run its own output too, or never end.
+for input in pipe /dev/stdout /dev/fd/3; do
+  for line in "train long $input --vocab-size 259" "encode long $input -m merges" \
+    "decode $input -m merges" "decode ids -m $input"
+  do
+    check 2 "cat pipe > /dev/null & timeout 5 $bpe $line > pipe 3< pipe" \
+      'standard output is one of the inputs'
+  done
+done
+
 original=merges
 for command in encode decode; do
   check_outputs "$bpe $command ids %s -m in"

@@ -10,7 +10,7 @@
 4. The cache stays within the entries and the memory that I allowed it.
 5. Training never learns a token longer than my limit. The same corpus, special tokens and limit always give the same merges: the most frequent pair that fits is next, and a tie goes to the pair whose bytes sort first.
 6. No pair is merged twice, and a merged token's id is greater than the ids of both its parts.
-7. A run that fails never leaves me half an output file, and if one of my files can't be read, `-o` saves nothing. No run changes or removes a file that I named or redirected as its input, however many there are, whether it writes by `-o` or to standard output.
+7. A run that fails never leaves me half an output file, and if one of my files can't be read, `-o` saves nothing. No run changes or removes a file that I named or redirected as its input, however many there are, whether it writes by `-o` or to standard output, and no run reads its own output as an input.
 8. Merges that I've already saved give the same ids as before, including those that have every byte above 127 as `\x..`.
 9. A special id appears exactly where its text was found or `--end-with` put it, however large the file. With `--plain`, no input can produce one.
 10. Training learns nothing from a special text in the corpus.
@@ -37,7 +37,8 @@ Rule 7's first sentence is about `-o`, since standard output is written as it's 
 - A merges file is refused if it's cut short or any line disagrees with itself, or if it has an empty or repeated special token, or a merge after one. CR LF line endings, a byte-order mark and a missing last newline are accepted.
 - A file that plainly isn't merges, or isn't ids, is refused without being read to its end.
 - A terminal, /dev/null or a socket can be both an input and `-o`.
-- If the result would go to standard output, and that's a regular file that isn't empty and is also an input or the merges, the run says so and exits with 2 before it reads anything. If standard error is that file too, as after `2>&1`, it exits with 2 and says nothing.
+- If an input or the merges doesn't exist when the run starts, the run names it and exits with 1 before anything is written, even to standard output. That includes a /dev/fd/N that wasn't passed. If the output would also spoil another input, that's what is reported.
+- If the result would go to standard output, and that's a pipe, or a regular file that isn't empty, and is also an input or the merges, the run says so and exits with 2 before it reads anything. If standard error is that file too, as after `2>&1`, it exits with 2 and says nothing.
 - An empty input that's also standard output is let through, and counts as the empty file that it was when the run began. So `encode` never reads its own ids, and `--end-with` still adds an end for that file.
 - `-o /dev/stdout` and `-o /dev/fd/1` are the same as no `-o`.
 - `--format u16` is refused for a vocabulary of more than 65,536 tokens, counting the special ones.

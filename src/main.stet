@@ -18,9 +18,10 @@ import ./word_counts { Corpus }
 // A file is only ever written by a save that's all or nothing.
 claim never uses files except [files.read, io.save_or_print]
 
-// Every input that's opened was given to `choose_output`, which compares it with the output.
+// Every input that's opened was given to `check_files`, which finds it and compares it with the
+// output.
 claim before open_input(file) {
-  any choose_output(_, inputs) returned _ { inputs.has(file) }
+  any check_files(_, inputs) returned _ { inputs.has(file) }
 }
 
 // Learns byte-pair merges from a corpus, and tokenizes text with them.
@@ -120,9 +121,11 @@ fn would_replace(out: Path, input: Path?) -> Bool {
     and is_input(output, input)
 }
 
-// Whether standard output is a regular file, and is this input.
+// Whether standard output is a regular file or a pipe, and is this input.
 fn is_printed_to(input: Path?) -> Bool {
-  io.stat("/dev/stdout") is some(output) and output.kind is :file and is_input(output, input)
+  io.stat("/dev/stdout") is some(output)
+    and output.kind is :file | :pipe
+    and is_input(output, input)
 }
 
 // Returns the file to save to, or none for standard output, unless that would spoil an input.
@@ -142,12 +145,25 @@ fn choose_output(out: cli.File?, inputs: [cli.File?]) -> Path? {
 
   // An empty file has nothing to lose, and is what a second `train *.txt > merges.txt` finds.
   if io.stat("/dev/stdout") is some(output)
-      and output.size > 0
+      and (output.size > 0 or output.kind is :pipe)
       and inputs.any(input => is_printed_to(input?.path())) {
     fail PrintsToInput { is_stderr_too: io.is_same_file("/dev/stdout", "/dev/stderr") }
   }
 
   none
+}
+
+// Returns the output, once it's known that every input is there and is safe from it.
+fn check_files(out: cli.File?, inputs: [cli.File?]) -> Path? {
+  // This comes first, since the message for a missing input mustn't be written into another.
+  output = choose_output(out, inputs)
+
+  // By the time that a missing input is opened, its name or its descriptor could be the output's.
+  for input in inputs {
+    if input is some(file) and io.stat(file.path()) is none { fail io.error(file.path(), :missing) }
+  }
+
+  output
 }
 
 // The files, or none for standard input if there aren't any.
@@ -173,7 +189,7 @@ fn read_corpus(inputs: [cli.File?], sought: Specials) -> Corpus {
 
 fn train(options: Train) {
   inputs = inputs_of(options.files)
-  out = choose_output(options.out, inputs)
+  out = check_files(options.out, inputs)
 
   var sought = Specials.new()
   for text in options.specials { sought.add(typed_bytes(text)) }
@@ -233,7 +249,7 @@ fn ending_id(vocabulary: Vocabulary, end_with: cli.AnyText?) -> Id? {
 
 fn encode(options: Encode) {
   inputs = inputs_of(options.files)
-  out = choose_output(options.out, inputs + [some(options.merges)])
+  out = check_files(options.out, [some(options.merges)] + inputs)
   vocabulary = read_vocabulary(options.merges, options.format)
   ending = ending_id(vocabulary, options.end_with)
   budget = Budget { entries: options.cache_entries, bytes: options.cache_memory.bytes }
@@ -254,7 +270,7 @@ fn encode(options: Encode) {
 }
 
 fn decode(options: Decode) {
-  out = choose_output(options.out, [options.merges, options.file])
+  out = check_files(options.out, [options.merges, options.file])
   format = options.format
   vocabulary = read_vocabulary(options.merges, format)
   io.save_or_print(out, add => {

@@ -296,6 +296,20 @@ test "the special text that starts first wins, then the longest, even inside a w
   })
 }
 
+test "special texts that start with each other are told apart" with scenarios {
+  var saved = merges.replace("259", "264")
+  for index, text in ["<|s_1|>", "<|s_12|>", "<|s_1", "s_2|>", "<|s_123|>"] {
+    saved.add("{259 + index} special \"{text}\"\n")
+  }
+
+  with_tool(() => {
+    write_file("merges", saved)
+    run = run_command("encode -m merges", input: "<|s_12|><|s_124|>low<|s_2|><|s_1|><|s_123|")
+    expect run.exit_code == 0 and run.stderr.contains("5 found, 0 added")
+    expect run.stdout == "260 261 50 52 124 62 257 60 124 262 259 261 50 51 124 ".replace(" ", "\n")
+  })
+}
+
 test "special ids count as tokens but not as words, and the last line always counts them"
     with scenarios {
   with_tool(() => {

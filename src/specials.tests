@@ -16,9 +16,7 @@ test "the text that starts first wins, and then the longest" {
   expect specials.find(each("", "a", "bcd")) is none
 }
 
-test "matches a plain version" (picks: List<List<Letter>>, letters: List<Letter>) {
-  specials = picked_specials(picks)
-  text = text_of(letters)
+fn plain_find(specials: Specials, text: [u8]) -> Found? {
   var all = List<Found>()
   for index, special in specials.texts {
     for start in 0..text.size {
@@ -28,7 +26,31 @@ test "matches a plain version" (picks: List<List<Letter>>, letters: List<Letter>
     }
   }
 
-  expect specials.find(text) == all.min_by(found => (found.start, -found.end))
+  all.min_by(found => (found.start, -found.end))
+}
+
+test "matches a plain version" (picks: List<List<Letter>>, letters: List<Letter>) {
+  specials = picked_specials(picks)
+  text = text_of(letters)
+  expect specials.find(text) == plain_find(specials, text)
+}
+
+test "matches it with many texts that start alike, in any order" (picks: List<List<Letter>>) {
+  texts = picks.first_items(30).map(letters => concat(["<", text_of(letters.first_items(9))]))
+  var specials = Specials.new()
+  for text in texts.first_items(20) {
+    if specials.texts.has(text) {
+      expect specials.add(text) fails :repeated
+    } else {
+      specials.add(text)
+    }
+  }
+
+  for text in texts {
+    for size in 0..=text.size {
+      expect specials.find(text[..size]) == plain_find(specials, text[..size])
+    }
+  }
 }
 
 // Lists the words, and the special texts in brackets.

@@ -17,3 +17,38 @@ bpe train speech --vocab-size 70000 $(seq -f '--special=<|s_%g|>' 0 65535) -o me
 head -n 1 merges | grep -q " $((256 + 65536)) tokens"
 bpe encode speech -m merges -o ids
 cmp ids expected
+
+# The time mustn't depend on what the tokens have in common, or on their order, or on whether the
+# text only nearly has them. The arguments are how many tokens there are, and awk for token number
+# `n`. Every other text is cut short by a byte, and so stays as bytes.
+check() {
+  awk -v count="$1" 'function token(n) { return '"$2"' }
+  BEGIN {
+    for (code = 32; code < 127; code++) ids[sprintf("%c", code)] = code
+    for (dashes = "-"; length(dashes) < 500;) dashes = dashes dashes
+    print "bpe vocabulary of " 256 + count " tokens" > "merges"
+    for (n = 0; n < count; n++) print 256 + n " special \"" token(n) "\"" > "merges"
+    for (made = 0; size < 4000000; made++) {
+      n = made * 7919 % count
+      text = token(n)
+      if (made % 2) {
+        text = substr(text, 1, length(text) - 1)
+        for (at = 1; at <= length(text); at++) print ids[substr(text, at, 1)] > "expected"
+      } else {
+        print 256 + n > "expected"
+      }
+
+      printf "%s", text
+      size += length(text)
+    }
+  }' > text
+
+  bpe encode text -m merges -o ids
+  cmp ids expected
+}
+
+check 300000 '"<|" n "|>"'
+check 300000 '"<|" (count - n) "|>"'
+check 200000 '"<|a long start that every token shares " n "|>"'
+check 200000 '"<|" n " and a long end that every token shares|>"'
+check 200000 '"<|" substr(dashes, 1, int(n / 2000)) n % 2000 "|>"'

@@ -67,7 +67,7 @@ Add `--plain` to `encode` if a document might quote `<|end|>`, and shouldn't end
 ## Time and memory
 On 100 MB of source code, learning 50,000 tokens took about 2.5 s and 200 MB, encoding took about 2.5 s and 35 MB, and decoding took 0.4 s. Training holds each different word once, at 50 bytes or more for each of its bytes. Encoding holds the vocabulary, the cache and about 40 bytes for each byte of the longest word.
 
-Encoding 60 MB took 1.4 s as one file, with or without three special tokens, and 1.6 s as 5,000 files. Every special text that starts with a byte is tried wherever the first two bytes of one of them occur, so hundreds of them cost time only in text that's full of such places.
+Encoding 60 MB took 1.4 s as one file, with or without three special tokens, and 1.6 s as 5,000 files. With 65,536 special tokens, a million of them in a row took about 1.5 s to train on and 1 s to encode. Looking for one takes longer the more bytes the text shares with it, but hardly depends on how many there are.
 
 Words are never cut, but `--max-token-bytes` keeps a long one from making huge tokens. On 1 MB of random A, C, G and T on one line, learning 32,000 tokens took 0.6 s and 75 MB, and wrote 2.6 MB of merges. Encoding 24 bytes with those took 13 MB. With the limit raised to the line's length, the same training takes 1.8 GB and writes 590 MB.
 

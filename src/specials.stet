@@ -2,6 +2,7 @@
 //
 // They're found before words are. The one that starts first wins, then the longest, and the search
 // goes on after it. The text on each side of one is cut into words as if it were a whole file.
+import ./prefix_tree { PrefixTree }
 import ./words { words_of }
 
 part proofs/specials
@@ -9,7 +10,7 @@ part proofs/specials
 pub type Specials {
   pub readonly texts: List<List<u8>>,
   max_size: Size = 0,
-  known: Set<List<u8>>,
+  tree: PrefixTree,
   // For each byte, the indexes of the texts that start with it.
   starting_with: List<List<Size>>,
   // For each two bytes, whether a text could start there. So "<|1|>" isn't tried at "<p>".
@@ -23,7 +24,7 @@ pub type Specials {
   // The other fields follow from `texts`.
   claim every text in @texts { text.size <= @max_size }
   claim @max_size == 0 or any text in @texts { text.size == @max_size }
-  claim every text: List<u8> { @known.has(text) == @texts.has(text) }
+  claim @tree.texts == @texts
   claim @starting_with.size == 256
   claim every index, text in @texts { @starting_with[text[0]].has(index) }
   claim every indexes in @starting_with {
@@ -46,7 +47,7 @@ pub fn Specials.new() -> Specials {
 
   Specials {
     texts: [],
-    known: Set(),
+    tree: PrefixTree.new(),
     starting_with: List.filled(256, List<Size>()),
     could_start: List.filled(256 * 256, false),
   }
@@ -57,7 +58,9 @@ pub fn Specials.add(edit self, text: [u8]) {
   claim @texts == if succeeds { old @texts + [text] } else { old @texts }
 
   if text.is_empty() { fail SpecialError.empty }
-  if @known.has(text) { fail SpecialError.repeated }
+  if @tree.longest_start(text) is some(index) and @texts[index].size == text.size {
+    fail SpecialError.repeated
+  }
 
   row = 256 * Int(text[0])
   if text.size == 1 {
@@ -67,7 +70,7 @@ pub fn Specials.add(edit self, text: [u8]) {
   }
 
   @max_size = max(@max_size, text.size)
-  @known.add(text)
+  @tree.add(text, @texts.size)
   @starting_with[text[0]].push(@texts.size)
   @texts.push(text)
 }
@@ -180,12 +183,17 @@ pub proof fn cutting_keeps_pieces(specials: [List<u8>], text: [u8], at: Int) {
   }
 }
 
+// Trying this many texts in turn is quicker than going down the tree.
+const max_tried = 16
+
 fn Specials.longest_at(self, text: [u8], at: Size) -> Size? {
   require at < text.size
   claim result == longest_at(@texts, text, at)
 
-  var best: Size? = none, best_size = 0
   candidates = @starting_with[text[at]]
+  if candidates.size > max_tried { return @tree.longest_start(text[at..]) }
+
+  var best: Size? = none, best_size = 0
   for done, index in candidates {
     invariant if best is some(chosen) {
       chosen < @texts.size

@@ -37,7 +37,10 @@ test "matches a plain version" (picks: List<List<Letter>>, letters: List<Letter>
 
 test "matches it with many texts that start alike, in any order" (picks: List<List<Letter>>) {
   texts = picks.first_items(30).map(letters => concat(["<", text_of(letters.first_items(9))]))
+
+  // These are too many to be tried in turn.
   var specials = Specials.new()
+  for number in 0..max_tried { specials.add("<b{number}") }
   for text in texts.first_items(20) {
     if specials.texts.has(text) {
       expect specials.add(text) fails :repeated

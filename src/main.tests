@@ -465,6 +465,7 @@ test "decode refuses damaged ids, and leaves the old output alone" with scenario
   (format, input, message) = each(
     ("text", "257 259", "the vocabulary has no token 259"),
     ("text", "257 low", "expected ids as decimal numbers; is --format right?"),
+    ("text", "000000000000000000097\n", "expected ids as decimal numbers; is --format right?"),
     ("u16", "a\0b", "the input ends partway through an id; is --format right?"),
   )
 
@@ -481,6 +482,16 @@ test "a damaged merges file is refused" with scenarios {
     expect run_command("encode corpus -m merges") == CommandResult {
       exit_code: 1,
       stderr: "bpe: line 5 of the merges: the file is cut short\n",
+    }
+  })
+}
+
+test "merges that are followed by text are refused at its first line" with scenarios {
+  with_tool(() => {
+    write_file("merges", merges + "low low lower\nlow low lower\n")
+    expect run_command("encode -m merges", input: "low") == CommandResult {
+      exit_code: 1,
+      stderr: "bpe: line 5 of the merges: there are more tokens than the heading says\n",
     }
   })
 }

@@ -35,4 +35,32 @@ for file in prose one_word text_ids ids_with_commas binary; do
   done
 done
 
+# Gives a command a good start and then a wrong file. It has to print the message, and may read only
+# 3 MB of what's wrong.
+check_after() {
+  start=$1 wrong=$2 message=$3
+  shift 3
+  cat "$start" "$wrong" | {
+    code=0
+    "$PROGRAM" "$@" > out 2> err || code=$?
+    echo "$code $((size - $(wc -c)))" > outcome
+  }
+
+  read -r code taken < outcome
+  if [ "$code" != 1 ] || [ "$taken" -gt 3000000 ] || ! grep -q "$message" err; then
+    echo "$* < $(tail -c 30 "$start"), $wrong: exited with $code after $taken bytes: $(cat err)"
+    failures=$((failures + 1))
+  fi
+}
+
+yes 1 | tr -d '\n' | head -c $size > digits
+printf 'low low lower' | "$PROGRAM" train --vocab-size 259 -o low 2> err
+head -n 1 low > heading
+printf 'bpe vocabulary of ' > opening
+
+check_after ids digits 'decimal numbers' decode -m merges
+check_after low prose 'line 5 of' encode ids -m /dev/stdin
+check_after heading prose 'line 2 of' encode ids -m /dev/stdin
+check_after opening digits 'line 1 of' encode ids -m /dev/stdin
+
 test "$failures" = 0

@@ -10,6 +10,9 @@ pub table Format | max_id: Id {
   u32            | 0xffff_ffff
 }
 
+// The most digits that an id in text may have, counting leading zeros.
+const max_digits = 20
+
 pub table Damage | message: LogLine {
   not_an_id      | "expected ids as decimal numbers; is --format right?"
   cut_short      | "the input ends partway through an id; is --format right?"
@@ -82,7 +85,8 @@ pub fn Format.whole_size(self, bytes: [u8]) -> Size {
   claim result <= bytes.size
   claim every rest: List<u8> { @can_cut(bytes + rest, result) }
 
-  // No more is held back than has to be.
+  // No more is held back than has to be, and never more than one id.
+  claim bytes.size - result <= max_digits
   claim every at in result + 1..bytes.size { not @can_cut(bytes, at) }
   claim if self is :text {
     every byte in bytes[result..] { byte.is_digit() }

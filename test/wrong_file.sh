@@ -63,4 +63,51 @@ check_after low prose 'line 5 of' encode ids -m /dev/stdin
 check_after heading prose 'line 2 of' encode ids -m /dev/stdin
 check_after opening digits 'line 1 of' encode ids -m /dev/stdin
 
+# A file may go wrong at any byte, and in any way. Only a special token's text can be of any length.
+head -c $size /dev/zero | tr '\0' 0 > zeros
+head -c $size /dev/zero | tr '\0' ' ' > spaces
+head -c $size /dev/zero | tr '\0' '\r' > returns
+printf 'é é' | "$PROGRAM" train --vocab-size 259 --special '<s>' -o good 2> err
+special_text=$(($(wc -c < good) - 5))
+
+for cut in $(seq 0 "$(wc -c < good)"); do
+  head -c "$cut" good > start
+  kinds='prose one_word zeros spaces returns binary'
+  if [ "$cut" -ge "$special_text" ] && ! cmp -s start good; then kinds=prose; fi
+  for kind in $kinds; do
+    check_after start "$kind" "line $((1 + $(wc -l < start))) of" decode ids -m /dev/stdin
+  done
+done
+
+# A line isn't a special token's if it has another id, or the heading has no room for it.
+{ cat heading; printf '257 special "'; } > start
+check_after start one_word 'line 2 of' decode ids -m /dev/stdin
+{ cat low; printf '259 special "'; } > start
+check_after start one_word 'line 5 of' decode ids -m /dev/stdin
+
+# Tokens of megabytes don't let a wrong line go on for as long, even partway through one of theirs.
+awk 'BEGIN {
+  print "bpe vocabulary of 280 tokens"
+  text = "a"
+  for (id = 256; id < 280; id++) {
+    text = text text
+    half = id == 256 ? 97 : id - 1
+    print id, half, half, "\"" text "\""
+  }
+}' > doubling
+
+echo 279 | "$PROGRAM" decode -m doubling | wc -c | grep -qx ' *16777216'
+last_line=$(head -n 24 doubling | wc -c)
+for more in 0 13 100 1500000 9000000 16777229 16777230; do
+  head -c $((last_line + more)) doubling > start
+  check_after start one_word 'line 25 of' decode ids -m /dev/stdin
+done
+
+for count in 0 1 100000; do
+  yes 97 | head -n $count > start
+  for kind in prose one_word digits zeros ids_with_commas binary; do
+    check_after start "$kind" 'decimal numbers' decode -m merges
+  done
+done
+
 test "$failures" = 0

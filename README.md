@@ -27,7 +27,7 @@ Ids 0 to 255 are the bytes, and count toward `--vocab-size`. The merges are list
 | `--end-with TEXT` | encode | Adds that special token's id after each file, or after standard input |
 | `--plain` | encode | Looks for no special text, so that input you don't trust can't make a special id |
 | `--skip-special` | decode | Leaves out the text of special tokens |
-| `--format text\|u16\|u32` | encode, decode | An id on each line, which is the default, or little-endian integers, as `numpy.memmap(path, dtype="<u2")` reads for u16 |
+| `--format text\|u16\|u32` | encode, decode | An id on each line, which is the default, or little-endian integers, as `numpy.memmap(path, dtype="<u2")` reads for u16. An id in text may have at most 20 digits, counting leading zeros, and a longer one is refused as not a number |
 | `--cache-entries N` | encode | The most words to cache: 250,000 by default |
 | `--cache-memory SIZE` | encode | The cache's memory budget: 64M by default, and 0 turns the cache off |
 

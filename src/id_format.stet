@@ -52,10 +52,16 @@ pub fn Format.write(self, ids: [Id]) -> List<u8> {
   bytes
 }
 
+// Whether the bytes before `at` end with more digits than an id may have.
+spec fn is_too_long(bytes: [u8], at: Int) -> Bool {
+  max_digits < at <= bytes.size
+    and every index in at - max_digits - 1..at { bytes[index].is_digit() }
+}
+
 // Whether a file can be cut here without cutting an id in two.
 pub spec fn Format.can_cut(self, bytes: [u8], at: Int) -> Bool {
   0 <= at <= bytes.size and match self {
-    :text => at == 0 or at == bytes.size or not bytes[at - 1].is_digit()
+    :text => at == 0 or at == bytes.size or not bytes[at - 1].is_digit() or is_too_long(bytes, at)
     :u16 => at % 2 == 0 or at == bytes.size
     :u32 => at % 4 == 0 or at == bytes.size
   }
@@ -80,7 +86,7 @@ pub spec fn Format.ids_before(self, ids: [Id], size: Int) -> Int {
   1 + @ids_before(ids[1..], size - @spelling(ids[0]).size)
 }
 
-// Returns how much of `bytes` is whole ids, whatever may follow it.
+// Returns how much of `bytes` can be read now, whatever may follow it.
 pub fn Format.whole_size(self, bytes: [u8]) -> Size {
   claim result <= bytes.size
   claim every rest: List<u8> { @can_cut(bytes + rest, result) }
@@ -93,18 +99,27 @@ pub fn Format.whole_size(self, bytes: [u8]) -> Size {
   }
 
   match self {
-    :text => if bytes.find_last_where(byte => not byte.is_digit()) is some(at) { at + 1 } else { 0 }
+    :text => {
+      digits_at = (bytes.find_last_where(byte => not byte.is_digit()) else -1) + 1
+      if bytes.size - digits_at > max_digits { bytes.size } else { digits_at }
+    }
     :u16 => bytes.size - bytes.size % 2
     :u32 => bytes.size - bytes.size % 4
   }
 }
 
-fn parse_id(digits: [u8]) -> Id? { Id.of(try digits.parse_digits(10)) }
+fn parse_id(digits: [u8]) -> Id? {
+  if digits.size > max_digits { return none }
+  Id.of(try digits.parse_digits(10))
+}
 
 // Any whitespace can separate the ids.
 fn read_text(bytes: [u8]) -> List<Id> {
   spec words = bytes.word_list()
-  claim succeeds == every word in words { word.parse_digits(10) is some(n) and n <= 0xffff_ffff }
+  claim succeeds == every word in words {
+    word.size <= max_digits and word.parse_digits(10) is some(n) and n <= 0xffff_ffff
+  }
+
   claim if succeeds {
     result.size == words.size
       and every index, id in result { words[index].parse_digits(10) == Int(id) }

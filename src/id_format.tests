@@ -11,6 +11,11 @@ test "damaged ids are refused" {
   expect Format.u32.read([1, 0, 0, 0, 2, 0]) fails :cut_short
 }
 
+test "an id may have 20 digits, counting leading zeros" {
+  expect Format.text.read("0".repeat(18) + "97") == [97]
+  expect Format.text.read("0".repeat(19) + "97") fails :not_an_id
+}
+
 test "ids read back, wherever a block ends" (format: Format, numbers: List<Id>, position: u16) {
   ids = numbers.filter(id => id <= format.max_id)
   bytes = format.write(ids)
@@ -31,5 +36,15 @@ test "where a block ends never decides whether text is accepted" (picks: List<u8
     expect ids_or_none(text) == before + after
   } else {
     expect ids_or_none(text) is none
+  }
+}
+
+test "nor does it for a run of digits of any length" {
+  text = "1 " + "0".repeat(each(18..45)) + "7 2"
+  for seen in 0..=text.size {
+    cut = Format.text.whole_size(text[..seen])
+    before = ids_or_none(text[..cut])
+    after = ids_or_none(text[cut..])
+    expect ids_or_none(text) == if before is some(a) and after is some(b) { a + b } else { none }
   }
 }

@@ -3,8 +3,10 @@ part of id_format
 
 spec fn Format.reads_as(self, bytes: [u8], ids: [Id]) -> Bool {
   match self {
-    :text => bytes.word_list().size == ids.size
-      and every index, id in ids { bytes.word_list()[index].parse_digits(10) == Int(id) }
+    :text => bytes.word_list().size == ids.size and every index, id in ids {
+      bytes.word_list()[index].parse_digits(10) == Int(id)
+        and bytes.word_list()[index].size <= max_digits
+    }
     :u16 => bytes.size == 2 * ids.size
       and every index, id in ids { bytes[2 * index] + 256 * bytes[2 * index + 1] == id }
     :u32 => bytes.size == 4 * ids.size and every index, id in ids {

@@ -12,10 +12,11 @@
 6. No pair is merged twice, and a merged token's id is greater than the ids of both its parts.
 7. A run that fails never leaves me half an output file, and if one of my files can't be read, `-o` saves nothing. No run changes or removes a file that I named or redirected as its input, however many there are, whether it writes by `-o` or to standard output, and no run reads its own output as an input.
 8. Merges that I've already saved give the same ids as before, including those that have every byte above 127 as `\x..`.
-9. A special id appears exactly where its text was found or `--end-with` put it, however large the file. With `--plain`, no input can produce one.
+9. A special id appears exactly where its text was found or `--end-with` put it, however large the file and however many special tokens there are. With `--plain`, no input can produce one.
 10. Training learns nothing from a special text in the corpus.
 11. Whatever bytes the corpus and the special tokens have, the merges that `train` writes are valid UTF-8, with one line for each token.
 12. Those merges read back as exactly the vocabulary that was learned.
+13. A file that plainly isn't ids or merges is refused without being read to its end, and merges and ids that `bpe` saved always read.
 
 Rule 7's first sentence is about `-o`, since standard output is written as it's ready. Its second can't see the file behind a pipe, or undo a `>` that has emptied an input before the run starts. It lets standard output be an input that's empty, so that `bpe train *.txt --vocab-size 259 > merges.txt` can be run twice. It doesn't cover standard error, so `2>> corpus` adds the report to the corpus.
 
@@ -35,7 +36,7 @@ Rule 7's first sentence is about `-o`, since standard output is written as it's 
 - The bytes of U+0080 to U+00A0, U+2000 to U+200F, U+2028 to U+202F and U+FEFF are written as `\x..` too.
 - Each line of the merges has to be just as `train` writes it, or as it used to, with every byte above 127 as `\x..`. A file may have lines of both kinds. A line is damaged if it isn't UTF-8, shows another character than its token has, shows one that should be `\x..`, or shows only some of those that it could.
 - A merges file is refused if it's cut short or any line disagrees with itself, or if it has an empty or repeated special token, or a merge after one. CR LF line endings, a byte-order mark and a missing last newline are accepted.
-- A file that plainly isn't merges, or isn't ids, is refused without being read to its end.
+- A wrong file of merges or ids is refused within about a megabyte of where it goes wrong, and for merges the message has the line's number. Only a line that begins as a special token's, with the next id and a quote, may be read to its end first.
 - A terminal, /dev/null or a socket can be both an input and `-o`.
 - If an input or the merges doesn't exist when the run starts, the run names it and exits with 1 before anything is written, even to standard output. That includes a /dev/fd/N that wasn't passed. If the output would also spoil another input, that's what is reported.
 - If the result would go to standard output, and that's a pipe, or a regular file that isn't empty, and is also an input or the merges, the run says so and exits with 2 before it reads anything. If standard error is that file too, as after `2>&1`, it exits with 2 and says nothing.

@@ -229,11 +229,7 @@ fn train(options: Train) {
 fn read_vocabulary(merges: cli.File, format: Format) -> Vocabulary {
   claim if succeeds { result.size() - 1 <= format.max_id }
 
-  var input = open_input(merges)
-  _ = input.fill(merges_file.start_size)
-  merges_file.check_start(input.buffered())
-
-  vocabulary = merges_file.parse((take input).read_all())
+  vocabulary = merges_file.read(open_input(merges))
   if vocabulary.size() - 1 > format.max_id {
     fail Misuse { reason: "{vocabulary.size()} tokens are too many for --format {format.name}" }
   }

@@ -10,6 +10,10 @@
 // Only the parts and the special texts are needed. The rest is for people, and lets a reader notice
 // damage.
 import codec
+import io
+import system
+import ./blocks { is_unread }
+import ./lines { Lines, lines_in }
 import ./vocabulary { Id, Pair, TokenCount, Vocabulary, byte_tokens, max_tokens }
 
 part proofs/merges_file
@@ -117,9 +121,6 @@ spec fn lines_of(vocabulary: Vocabulary, count: Int, style: Style) -> [[u8]] {
 }
 
 spec fn joined(lines: [[u8]]) -> [u8] { lines.flat_map(line => line + "\n") }
-
-// An editor may have added a byte-order mark, or CR LF line endings.
-spec fn lines_in(file: [u8]) -> [[u8]] { (file.strip_prefix("\u{feff}") else file).line_list() }
 
 // What a vocabulary's file holds.
 pub spec fn written(vocabulary: Vocabulary, style: Style) -> [u8] {
@@ -278,29 +279,8 @@ pub fn write(vocabulary: Vocabulary) -> Text {
 
 const bad_heading = InvalidLine { number: 1, reason: "expected \"bpe vocabulary of N tokens\"" }
 
-// This many bytes are enough for `check_start`.
-pub const start_size = 32
-
-// Refuses a file that plainly isn't a vocabulary, since it may be too large to read whole.
-pub fn check_start(start: [u8]) {
-  // What was saved gets past this.
-  claim every saved: Vocabulary {
-    every style: Style {
-      file = written(saved, style)
-      if start.is_prefix_of(file) and start.size >= min(start_size, file.size) { succeeds }
-    }
-  }
-
-  prove every saved: Vocabulary {
-    every style: Style { written(saved, style).starts_with("bpe vocabulary of ") }
-  } by {
-    file_starts_with_heading(saved, style)
-  }
-
-  if not (start.strip_prefix("\u{feff}") else start).starts_with("bpe vocabulary of ") {
-    fail bad_heading
-  }
-}
+// A line that's shorter than this is read whole before it's checked, which is quicker.
+const long_line = 1 << 20
 
 fn parse_heading(line: [u8]) -> TokenCount? {
   claim every size: TokenCount {
@@ -331,7 +311,7 @@ fn parse_pair(line: [u8]) -> Pair? {
 fn special_part(line: [u8]) -> [u8]? {
   claim every saved: Vocabulary {
     every id in byte_tokens..saved.size() {
-      if is_line_for(line, saved, id) {
+      if shows_token(line, saved, id) {
         if result is some(quoted) {
           id >= saved.first_special() and is_quoted(quoted, saved.spellings[id])
         } else {
@@ -344,7 +324,7 @@ fn special_part(line: [u8]) -> [u8]? {
   (_, rest) = line.cut(' ')
   prove every saved: Vocabulary {
     every id in byte_tokens..saved.size() {
-      if is_line_for(line, saved, id) { rest is some(after) and is_rest_of(after, saved, id) }
+      if shows_token(line, saved, id) { rest is some(after) and is_rest_of(after, saved, id) }
     }
   }
 
@@ -359,99 +339,210 @@ fn parse_quoted(quoted: [u8]) -> List<u8>? {
   unescape(try (try quoted.strip_prefix("\"")).strip_suffix("\""))
 }
 
-// Adds the token that's on the line with this number.
-fn add_line(edit vocabulary: Vocabulary, line: [u8], number: Int) {
+fn bad_special(number: Int) -> InvalidLine {
+  InvalidLine { number, reason: "the id or the text of the special token is wrong" }
+}
+
+// Adds the token that's on the line with this number. For a merge, the line's start is enough.
+fn add_token(edit vocabulary: Vocabulary, line: [u8], number: Int) {
   require vocabulary.size() < max_tokens
   claim if succeeds {
-    vocabulary.size() == old vocabulary.size() + 1
-      and is_start_of(old vocabulary, vocabulary)
-      and is_line_for(line, vocabulary, old vocabulary.size())
+    vocabulary.size() == old vocabulary.size() + 1 and is_start_of(old vocabulary, vocabulary)
   }
 
   claim every saved: Vocabulary {
     if is_start_of(old vocabulary, saved)
         and old vocabulary.size() < saved.size()
-        and is_line_for(line, saved, old vocabulary.size()) {
+        and shows_token(line, saved, old vocabulary.size()) {
       succeeds and is_start_of(vocabulary, saved)
     }
   }
 
-  id = vocabulary.size()
+  spec id = vocabulary.size()
   prove every saved: Vocabulary {
-    if id < saved.first_special() and is_line_for(line, saved, id) {
+    if id < saved.first_special() and shows_token(line, saved, id) {
       pair = saved.merges[id - byte_tokens]
       has_number(line, 1, pair.left) and has_number(line, 2, pair.right)
     }
   } by {
-    // The numbers come before the quotes, so they read alike in both styles.
-    line_has_pair(id, saved.merges[id - byte_tokens], escapes_of(saved.spellings[id], :readable))
-    line_has_pair(id, saved.merges[id - byte_tokens], escapes_of(saved.spellings[id], :ascii))
+    line_has_pair(line, id, saved.merges[id - byte_tokens])
   }
 
   if special_part(line) is some(quoted) {
-    bad_special = InvalidLine { number, reason: "the id or the text of the special token is wrong" }
-    text = parse_quoted(quoted) else fail bad_special
+    text = parse_quoted(quoted) else fail bad_special(number)
     vocabulary.add_special(text) catch e { fail InvalidLine { number, reason: e.message } }
-    if not is_token_line(line, vocabulary, id) { fail bad_special }
     return
   }
 
   pair = parse_pair(line) else fail InvalidLine { number, reason: "expected a merge" }
   _ = vocabulary.add_merge(pair) catch e { fail InvalidLine { number, reason: e.message } }
+}
+
+// Reads enough of the current line to tell its token, which is all of it only for a special one.
+fn read_enough(edit lines: Lines, id: Int) {
+  claim lines.input.name == old lines.input.name
+  claim every contents: List<u8> {
+    left = (old lines).left(contents)
+    if succeeds and io.holds(lines.input.name, contents) and left.size > 0 {
+      lines.left(contents) == left and every saved: Vocabulary {
+        if byte_tokens <= id < saved.size() and is_line_for(left[0], saved, id) {
+          shows_token(lines.line, saved, id)
+        }
+      }
+    }
+  }
+
+  lines.read_up_to(long_line)
+  if not lines.is_whole and lines.line.starts_with("{id} special \"") {
+    lines.read_up_to(system.no_limit)
+  }
+}
+
+// Whether the current line is this token's.
+fn is_at_token(edit lines: Lines, vocabulary: Vocabulary, id: Int) -> Bool {
+  require byte_tokens <= id < vocabulary.size()
+  claim lines.input.name == old lines.input.name
+  claim if succeeds and result { lines.is_whole }
+  claim every contents: List<u8> {
+    left = (old lines).left(contents)
+    if succeeds and io.holds(lines.input.name, contents) and left.size > 0 {
+      lines.left(contents) == left and result == is_line_for(left[0], vocabulary, id)
+    }
+  }
+
+  if lines.is_whole { return is_token_line(lines.line, vocabulary, id) }
+  lines.matches(token_line(vocabulary, id, :readable))
+    or lines.matches(token_line(vocabulary, id, :ascii))
+}
+
+// Reads the line with this number, and adds its token.
+fn add_line(edit vocabulary: Vocabulary, edit lines: Lines, number: Int) {
+  require vocabulary.size() < max_tokens
+  claim lines.input.name == old lines.input.name
+  claim if succeeds {
+    lines.is_whole
+      and vocabulary.size() == old vocabulary.size() + 1
+      and is_start_of(old vocabulary, vocabulary)
+  }
+
+  claim every contents: List<u8> {
+    left = (old lines).left(contents)
+    if succeeds and io.holds(lines.input.name, contents) and left.size > 0 {
+      lines.left(contents) == left and is_line_for(left[0], vocabulary, old vocabulary.size())
+    }
+  }
+
+  claim every contents: List<u8> {
+    every saved: Vocabulary {
+      if io.holds(lines.input.name, contents)
+          and (old lines).left(contents).first() is some(line)
+          and is_start_of(old vocabulary, saved)
+          and old vocabulary.size() < saved.size()
+          and is_line_for(line, saved, old vocabulary.size()) {
+        fails io.Error or (succeeds and is_start_of(vocabulary, saved))
+      }
+    }
+  }
+
+  id = vocabulary.size()
+  read_enough(edit lines, id)
+  add_token(edit vocabulary, lines.line, number)
 
   // This also stops a short file from doubling a token's size until memory runs out.
-  if not is_token_line(line, vocabulary, id) {
+  if not is_at_token(edit lines, vocabulary, id) {
+    if id >= vocabulary.first_special() { fail bad_special(number) }
     fail InvalidLine { number, reason: "the id or the bytes don't match the merge" }
   }
 }
 
-pub fn parse(bytes: [u8]) -> Vocabulary {
+// Moves to the first line, and returns how many tokens it says that there are.
+fn read_heading(edit lines: Lines) -> TokenCount? {
+  proved require lines.is_whole
+  claim lines.input.name == old lines.input.name
+  claim if succeeds and result is not none { lines.is_whole }
+  claim every contents: List<u8> {
+    left = (old lines).left(contents)
+    if succeeds and io.holds(lines.input.name, contents) and left.size > 0 {
+      (result is none or lines.left(contents) == left[1..]) and every size: TokenCount {
+        (result == size) == (left.size > 1 and left[1] == heading_of(size))
+      }
+    }
+  }
+
+  if not lines.next() { return none }
+  lines.read_up_to(128)  // No heading is this long.
+  if lines.is_whole { parse_heading(lines.line) } else { none }
+}
+
+// A wrong file may be larger than memory, so it's refused soon after the place where it goes wrong.
+pub fn read(take input: io.Reader) -> Vocabulary {
+  proved require is_unread(input)
+  spec name = (old input.name)
+  claim never uses files except [files.read]
+
   // What was saved, in either style, is accepted, and reads back as the same vocabulary.
-  claim every saved: Vocabulary {
-    if is_saved_as(saved, bytes) {
-      succeeds
-        and result.merges == saved.merges
-        and result.specials.texts == saved.specials.texts
-        and result.spellings == saved.spellings
+  claim every contents: List<u8> {
+    every saved: Vocabulary {
+      if io.holds(name, contents) and is_saved_as(saved, contents) {
+        fails io.Error
+          or (succeeds
+            and result.merges == saved.merges
+            and result.specials.texts == saved.specials.texts
+            and result.spellings == saved.spellings)
+      }
     }
   }
 
   // Nothing else is accepted: every line is its token's in one of the styles, and none is missing.
-  claim if succeeds { are_lines_of(lines_in(bytes), result) }
+  claim every contents: List<u8> {
+    if succeeds and io.holds(name, contents) { are_lines_of(lines_in(contents), result) }
+  }
 
-  // These stay bytes, since a lossy conversion would make a damaged one look like U+FFFD.
-  lines = (bytes.strip_prefix("\u{feff}") else bytes).lines()
-  prove every saved: Vocabulary {
-    if is_saved_as(saved, bytes) { are_lines_of(lines, saved) }
+  prove every contents: List<u8> {
+    every saved: Vocabulary {
+      if is_saved_as(saved, contents) { are_lines_of(lines_in(contents), saved) }
+    }
   } by {
     file_has_its_lines(saved, :readable)
     file_has_its_lines(saved, :ascii)
   }
 
-  size = parse_heading(lines.first() else "") else fail bad_heading
+  var lines = Lines.new(input)
+  size = read_heading(edit lines) else fail bad_heading
 
-  var vocabulary = Vocabulary.new()
-  for index in 1..lines.size {
-    invariant vocabulary.size() == byte_tokens + index - 1 and vocabulary.size() <= size
-    invariant every done in 1..index {
-      is_line_for(lines[done], vocabulary, byte_tokens + done - 1)
+  var vocabulary = Vocabulary.new(), number = 2
+  while lines.next() {
+    invariant lines.is_whole and lines.input.name == name
+    invariant vocabulary.size() == byte_tokens + number - 2 and vocabulary.size() <= size
+    invariant every contents: List<u8> {
+      all = lines_in(contents)
+      if io.holds(name, contents) {
+        number - 2 < all.size
+          and lines.left(contents) == all[number - 2..]
+          and all[0] == heading_of(size)
+          and every done in 1..number - 1 {
+            is_line_for(all[done], vocabulary, byte_tokens + done - 1)
+          }
+      }
     }
 
-    invariant every saved: Vocabulary {
-      if is_saved_as(saved, bytes) { is_start_of(vocabulary, saved) }
+    invariant every contents: List<u8> {
+      every saved: Vocabulary {
+        if io.holds(name, contents) and is_saved_as(saved, contents) {
+          saved.size() == size and is_start_of(vocabulary, saved)
+        }
+      }
     }
 
-    number = index + 1
     if vocabulary.size() == size {
       fail InvalidLine { number, reason: "there are more tokens than the heading says" }
     }
 
-    add_line(edit vocabulary, lines[index], number)
+    add_line(edit vocabulary, edit lines, number)
+    number += 1
   }
 
-  if vocabulary.size() < size {
-    fail InvalidLine { number: lines.size + 1, reason: "the file is cut short" }
-  }
+  if vocabulary.size() < size { fail InvalidLine { number, reason: "the file is cut short" } }
 
   vocabulary
 }

@@ -1,4 +1,12 @@
+import system { FakeDisk }
 import ./samples { picked_vocabulary, vocabulary_of }
+
+with Fs, Disk, FileInfo, FileControl = FakeDisk.new()
+
+fn parse(file: [u8]) -> Vocabulary {
+  Fs.files["merges"] = file
+  read(io.reader("merges"))
+}
 
 const example = """
   bpe vocabulary of 260 tokens
@@ -23,7 +31,7 @@ test "any vocabulary reads back" (picks: List<(u8, u8)>, left: u8, right: u8) {
 }
 
 fn refusal(text: [u8]) -> Text {
-  _ = parse(text) catch e { return "{e.number}: {e.reason}" }
+  _ = parse(text) catch InvalidLine(e) { return "{e.number}: {e.reason}" }
   "accepted"
 }
 
@@ -190,11 +198,24 @@ test "a line that isn't UTF-8 is refused" {
     == "3: the id or the bytes don't match the merge"
 }
 
+test "lines that are too long to be read whole first still read back, with any line ending" {
+  var vocabulary = vocabulary_of([(0xc3, 0xa9)])
+  for id in 256..275 {
+    _ = vocabulary.add_merge(Pair { left: Id(id), right: Id(id) })
+  }
+
+  vocabulary.add_special("x".repeat(long_line + 100_000))
+
+  file = write(vocabulary)
+  saved = each(file, file.replace("é", `\xc3\xa9`)).replace("\n", each("\n", "\r\n"))
+  expect parse(saved).spellings == vocabulary.spellings
+  expect parse(saved.trim_end()).spellings == vocabulary.spellings
+}
+
 test "a damaged file is never read as other merges" (position: u16, new_byte: u8?) {
   var damaged = copy example.bytes
   at = Int(position) % damaged.size
   if new_byte is some(byte) { damaged[at] = byte } else { damaged.truncate(at) }
 
-  vocabulary = parse(damaged) catch _ { return }
-  expect vocabulary.merges == parse(example).merges
+  expect refusal(damaged) != "accepted" or parse(damaged).merges == parse(example).merges
 }

@@ -13,6 +13,19 @@ spec fn is_start_of(start: Vocabulary, whole: Vocabulary) -> Bool {
     and start.first_special() == min(start.size(), whole.first_special())
 }
 
+// What a merge's line has before its bytes.
+spec fn merge_start(id: Int, pair: Pair) -> [u8] {
+  signed_decimal(id) + " " + signed_decimal(pair.left) + " " + signed_decimal(pair.right) + " \""
+}
+
+// Whether this is enough of a token's line to tell what the token is.
+spec fn shows_token(line: [u8], saved: Vocabulary, id: Int) -> Bool {
+  require byte_tokens <= id < saved.size()
+
+  if id >= saved.first_special() { return is_line_for(line, saved, id) }
+  line.starts_with(merge_start(id, saved.merges[id - byte_tokens]))
+}
+
 spec fn quoted_of(text: [u8], style: Style) -> [u8] { "\"" + escapes_of(text, style) + "\"" }
 
 spec fn is_quoted(quoted: [u8], text: [u8]) -> Bool {
@@ -125,16 +138,17 @@ proof fn escapes_are_printable(spelling: [u8], style: Style) {
   claim is_printable(escapes_of(spelling, style))
 }
 
-proof fn line_has_pair(id: Int, pair: Pair, escapes: [u8]) {
-  require 0 <= id <= 0xffff_ffff
-
-  spec line = line_of(id, pair, escapes)
+proof fn line_has_pair(line: [u8], id: Int, pair: Pair) {
+  require 0 <= id <= 0xffff_ffff, line.starts_with(merge_start(id, pair))
   claim has_number(line, 1, pair.left) and has_number(line, 2, pair.right)
 
-  quoted = "\"" + escapes + "\""
+  quoted = "\"" + line[merge_start(id, pair).size..]
   from_right = signed_decimal(pair.right) + " " + quoted
   from_left = signed_decimal(pair.left) + " " + from_right
   number_ends_at_space(id, from_left)
+  number_ends_at_space(pair.left, from_right)
+  number_ends_at_space(pair.right, quoted)
+  prove line == signed_decimal(id) + " " + from_left
 }
 
 proof fn line_is_printable(saved: Vocabulary, id: Int, style: Style) {
@@ -166,11 +180,4 @@ proof fn file_has_its_lines(saved: Vocabulary, style: Style) {
   }
 
   lines_read_back(lines)
-}
-
-proof fn file_starts_with_heading(saved: Vocabulary, style: Style) {
-  claim written(saved, style).starts_with("bpe vocabulary of ")
-
-  lines = lines_of(saved, saved.size() - byte_tokens, style)
-  prove lines == [lines[0]] + lines[1..]
 }

@@ -444,6 +444,14 @@ test "any files come back from their ids, with just the end after each" (
   })
 }
 
+test "a vertical tab separates ids, like other whitespace" with scenarios {
+  with_tool(() => {
+    expect run_command("decode -m merges", input: "97\u{b}98") == CommandResult { stdout: "ab" }
+    mixed = "\u{b}00000000000000000097\u{b}98\u{c}99\r\n100\t \u{b}258\u{b}"
+    expect run_command("decode -m merges", input: mixed) == CommandResult { stdout: "abcd low" }
+  })
+}
+
 test "decode gives a special token's text" with scenarios {
   with_tool(() => {
     expect run_command("decode -m special", input: "257 259 258 259")

@@ -1,3 +1,5 @@
+import ./words
+
 expect Format.text.write([0, 258]) == "0\n258\n".bytes
 expect Format.u16.write([258, 0xffff]) == [2, 1, 255, 255]
 expect Format.u32.write([0x1_0102]) == [2, 1, 1, 0]
@@ -27,6 +29,13 @@ test "ids read back, wherever a block ends" (format: Format, numbers: List<Id>, 
 
 fn ids_or_none(text: [u8]) -> List<Id>? {
   Format.text.read(text) catch _ { none }
+}
+
+test "a byte separates ids just if it's whitespace in words" {
+  byte = u8(each(0..256))
+  is_whitespace = words.split(['\n', byte]).size == 1
+  expect (ids_or_none(['1', byte, '2']) == [1, 2]) == is_whitespace
+  expect (ids_or_none([byte, byte]) == []) == is_whitespace
 }
 
 test "where a block ends never decides whether text is accepted" (picks: List<u8>, position: u16) {

@@ -45,7 +45,7 @@ Rule 7's first sentence is about `-o`, since standard output is written as it's 
 - `--format u16` is refused for a vocabulary of more than 65,536 tokens, counting the special ones.
 - A file of ids is just the ids, with no header, so that a training script can map it.
 - `decode` has to be given the format and the merges that `encode` had. It refuses an id that the vocabulary lacks, text that isn't a number, and a u16 or u32 that's cut short.
-- When ids are read as text, any whitespace can separate them, and the last needs no newline. So a file that's cut inside "258" ends with the id 25.
+- When ids are read as text, any of the six bytes that are whitespace in words can separate them: space, tab, LF, vertical tab, form feed and CR. The last id needs no newline. So a file that's cut inside "258" ends with the id 25.
 - The cache drops the word that was used longest ago. `--cache-memory` makes room for one word per 256 bytes and one id per 64, and a word with more ids than that is tokenized but not cached.
 - The hit rate is the share of all words that were found in the cache. With no words it's 0.0%.
 - `encode` has one cache and one report for all its files. Special ids count as tokens but not as words, and the bytes are those that were read. The report says that the input is empty only if no byte was read. If the merges have special tokens, its last line always counts those found and added.

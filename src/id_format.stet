@@ -1,6 +1,7 @@
 // The ways to write a sequence of ids: as decimal numbers, one on each line, or as little-endian
 // integers with nothing around them, which a training script can map straight into an array.
 import ./vocabulary { Id }
+import ./words { is_whitespace }
 
 part proofs/id_format
 
@@ -113,7 +114,11 @@ fn parse_id(digits: [u8]) -> Id? {
   Id.of(try digits.parse_digits(10))
 }
 
-// Any whitespace can separate the ids.
+// Puts each id on a line, since std's `words` doesn't take a vertical tab for whitespace.
+fn one_per_line(bytes: [u8]) -> List<u8> {
+  bytes.map(byte => if is_whitespace(byte) { '\n' } else { byte })
+}
+
 fn read_text(bytes: [u8]) -> List<Id> {
   spec words = bytes.word_list()
   claim succeeds == every word in words {
@@ -143,7 +148,7 @@ pub fn Format.read(self, bytes: [u8]) -> List<Id> {
   if self is not :text and @whole_size(bytes) < bytes.size { fail Damage.cut_short }
 
   match self {
-    :text => read_text(bytes)
+    :text => read_text(one_per_line(bytes))
     :u16 => List.filled_by(bytes.size / 2, index => Id(bytes.load_le16(2 * index)))
     :u32 => List.filled_by(bytes.size / 4, index => bytes.load_le32(4 * index))
   }

@@ -1,4 +1,4 @@
-import ./words
+import ./words { split }
 
 expect Format.text.write([0, 258]) == "0\n258\n".bytes
 expect Format.u16.write([258, 0xffff]) == [2, 1, 255, 255]
@@ -33,7 +33,7 @@ fn ids_or_none(text: [u8]) -> List<Id>? {
 
 test "a byte separates ids just if it's whitespace in words" {
   byte = u8(each(0..256))
-  is_whitespace = words.split(['\n', byte]).size == 1
+  is_whitespace = split(['\n', byte]).size == 1
   expect (ids_or_none(['1', byte, '2']) == [1, 2]) == is_whitespace
   expect (ids_or_none([byte, byte]) == []) == is_whitespace
 }

@@ -15,6 +15,8 @@ table kind(byte: u8) -> Kind {
   else                                => :mark
 }
 
+pub fn is_whitespace(byte: u8) -> Bool { kind(byte) == :whitespace }
+
 // Whether the byte at `at` is a space that goes with the run after it.
 spec fn leads(text: [u8], at: Int) -> Bool {
   0 <= at < text.size - 1 and text[at] == ' ' and kind(text[at + 1]) != :whitespace

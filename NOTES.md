@@ -1,7 +1,7 @@
 # Notes
 
 ## Open questions about the spec
-- **Should more characters stay as `\x..` in the merges?** Just the four ranges below do. Some others can't be seen either, such as U+00AD, U+2060 and the ideographic space U+3000, and U+2066 to U+2069 can make an editor reorder the rest of a line. They're written as themselves.
+None.
 
 ## Rules that must always hold
 1. Decoding my ids without `--skip-special` gives back my exact bytes, whatever they were, file after file, with nothing added but the text of `--end-with` after each.
@@ -18,7 +18,7 @@
 12. Those merges read back as exactly the vocabulary that was learned.
 13. A file that plainly isn't ids or merges is refused without being read to its end, and merges and ids that `bpe` saved always read.
 
-Rule 7's first sentence is about `-o`, since standard output is written as it's ready. Its second can't see the file behind a pipe, or undo a `>` that has emptied an input before the run starts. It lets standard output be an input that's empty, so that `bpe train *.txt --vocab-size 259 > merges.txt` can be run twice. It doesn't cover standard error, so `2>> corpus` adds the report to the corpus.
+Rule 7's first sentence is about an `-o` that names a file. Standard output is written as it's ready, and so is an `-o` that's a pipe, a device or /dev/fd/N, so a run that fails may leave part of its output there. Its second can't see the file behind a pipe, or undo a `>` that has emptied an input before the run starts. It lets standard output be an input that's empty, so that `bpe train *.txt --vocab-size 259 > merges.txt` can be run twice. It doesn't cover standard error, so `2>> corpus` adds the report to the corpus.
 
 ## Other rules that a user would notice
 - A word is a run of letters, of digits, of other marks or of whitespace, and one space in front of any but the last goes with it. Every byte above 127 counts as a letter. Words are never cut, however long they are.
@@ -33,7 +33,7 @@ Rule 7's first sentence is about `-o`, since standard output is written as it's 
 - If the corpus runs out of pairs, or only pairs that are too long are left, `train` saves the smaller vocabulary, says which it was and exits with 0.
 - `--max-token-bytes` is a whole number of 1 or more, and like other numbers it has to fit in a signed 64-bit integer. The merges file doesn't record it, and `encode` and `decode` accept tokens of any length.
 - Between the quotes of a merge or a special token, each whole UTF-8 character of two to four bytes is written as itself. Bytes above 127 that aren't part of a whole character within that token are written as `\x..`. Overlong forms, surrogates and anything above U+10FFFF aren't characters.
-- The bytes of U+0080 to U+00A0, U+2000 to U+200F, U+2028 to U+202F and U+FEFF are written as `\x..` too.
+- The bytes of U+0080 to U+00A0, U+2000 to U+200F, U+2028 to U+202F and U+FEFF are written as `\x..` too. Those four ranges are final, so other characters that can't be seen, such as U+00AD and U+3000, are written as themselves.
 - Each line of the merges has to be just as `train` writes it, or as it used to, with every byte above 127 as `\x..`. A file may have lines of both kinds. A line is damaged if it isn't UTF-8, shows another character than its token has, shows one that should be `\x..`, or shows only some of those that it could.
 - A merges file is refused if it's cut short or any line disagrees with itself, or if it has an empty or repeated special token, or a merge after one. CR LF line endings, a byte-order mark and a missing last newline are accepted.
 - A wrong file of merges or ids is refused within about a megabyte of where it goes wrong, and for merges the message has the line's number. Only a line that begins as a special token's, with the next id and a quote, may be read to its end first.

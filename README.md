@@ -31,7 +31,9 @@ Ids 0 to 255 are the bytes, and count toward `--vocab-size`. The merges are list
 | `--cache-entries N` | encode | The most words to cache: 250,000 by default |
 | `--cache-memory SIZE` | encode | The cache's memory budget: 64M by default, and 0 turns the cache off |
 
-It exits with 1 if it finds a file damaged or can't read or write one, and with 2 for a wrong command line, or if `-o` or standard output would change one of its inputs. A file of ids has no header or checksum, so `decode` may not notice that one is cut short, or that it's given the wrong format or merges.
+It exits with 1 if it finds a file damaged or can't read or write one, and with 2 for a wrong command line, or if `-o` or standard output would change or remove one of its inputs. If an input is missing, nothing is written. A file of ids has no header or checksum, so `decode` may not notice that one is cut short, or that it's given the wrong format or merges.
+
+An interrupted run with `-o out` leaves what it had written in a hidden file, `.out.*~`, which the next save to `out` removes. To rescue it, give it as an input and send the output somewhere else.
 
 ## Tokens that aren't English
 The merges are UTF-8, so you can read them and search them for words:
@@ -64,6 +66,13 @@ A special token is one id wherever its text occurs, even inside a word, and trai
 
 Add `--plain` to `encode` if a document might quote `<|end|>`, and shouldn't end there.
 
+**Don't use `-o` under `xargs`.** With too many files for one command line, `xargs` runs `bpe` several times, and each run replaces the last one's `-o`, with no warning. Redirect the output instead:
+
+    $ find docs -name '*.txt' -print0 | sort -z |
+        xargs -0 ./bpe encode -m merges.txt --end-with '<|end|>' --format u16 > ids
+
+That works for `encode`, but `train` can't be run in parts.
+
 ## Time and memory
 On 100 MB of source code, learning 50,000 tokens took about 2.5 s and 200 MB, encoding took about 2.5 s and 35 MB, and decoding took 0.4 s. Training holds each different word once, at 50 bytes or more for each of its bytes. Encoding holds the vocabulary, the cache and about 40 bytes for each byte of the longest word.
 
@@ -74,7 +83,7 @@ Words are never cut, but `--max-token-bytes` keeps a long one from making huge t
 ## What's proved, and what's tested
 **Proved,** for any input, within the limits that follow this list:
 - **The round trip.** Decoding what was encoded gives back the exact bytes, file after file, with nothing added but the text of `--end-with` after each. That holds for any vocabulary, in any format that has room for its ids, unless a read or a write fails. `--skip-special` leaves out the special tokens and nothing else.
-- **Special tokens.** The special text that starts first is found, or the longest if several start there, and the search goes on after it. Each one that's found becomes its id, and nothing else in the input gives a special id. Training learns nothing from a special text. With `--plain`, the ids are those of the merges alone, and none is special.
+- **Special tokens.** However many there are, the special text that starts first is found, or the longest if several start there, and the search goes on after it. Each one that's found becomes its id, and nothing else in the input gives a special id. Training learns nothing from a special text. With `--plain`, the ids are those of the merges alone, and none is special.
 - **Saved merges.** Whatever bytes the tokens have, the file is valid UTF-8, with a heading and one line for each merge or special token. It shows just the characters that NOTES.md says. It reads back as the same vocabulary, and so does the older form, with every byte above 127 as `\x..`.
 - **Damaged merges.** A file is refused unless it has as many tokens as its heading says, and each line is just as `train` writes it, or used to, apart from its line ending. An edit that leaves a valid file isn't noticed, such as changing a special token's text.
 - **Words.** Words end where NOTES.md says, and never inside a UTF-8 character, unless a special text starts or ends there. Reading a large file in blocks changes none of its words or special texts.
@@ -86,7 +95,7 @@ Words are never cut, but `--max-token-bytes` keeps a long one from making huge t
 **Where the proofs stop.**
 - They say that an answer is right, but not that one comes. A run could still crash, run out of memory or be very slow.
 - They assume that no input changes while it's read. If one is rewritten during a run, the run may use a mix of the old and new text without warning.
-- They cover the work on each input (src/passes.stet), and not the commands around it (src/main.stet). So it's only tested that:
+- They cover the work on each input (src/passes.stet and src/merges_file.stet), and not the commands around it (src/main.stet). So it's only tested that:
   - each command reads the files that you name, in order, and uses the merges and the options that you give
   - the output has the bytes that were worked out, and no others
   - `encode` adds the id for `--end-with` after each file
@@ -100,6 +109,8 @@ Words are never cut, but `--max-token-bytes` keeps a long one from making huge t
 **Only tested:**
 - The cache's memory budget. test/memory.sh measures the built program's peak on short words, long words and words whose length keeps changing, and also checks that encoding and decoding don't hold the whole input, even if it's all special texts. It needs GNU time, and is skipped without it. Measured with budgets from 2M to 64M, the cache took at most three quarters of its budget.
 - Which words the cache keeps, against a plain list, the figures in the report, and the wording of messages.
-- Ids that aren't numbers or aren't in the vocabulary are refused, and so is part of a u16 or u32. A wrong file of merges or ids is refused after a few blocks. Merges with CR LF line endings, and ids with any whitespace between them, are accepted.
+- How long it takes to find special texts. test/many_specials.sh tries up to 300,000 special tokens.
+- Ids that aren't numbers, have over 20 digits or aren't in the vocabulary are refused, and so is part of a u16 or u32. A wrong file of merges or ids is refused within a few megabytes of where it goes wrong, unless that's in a special token's line. test/wrong_file.sh spoils merges at every byte. Merges with CR LF line endings, and ids with any whitespace between them, are accepted.
 - `-o` leaves the old file or the whole new one after any failure or crash, and doesn't replace an input that's named or redirected. test/documents.sh gives it 5,000 files and then one that can't be read, or is the output.
-- Nothing is printed into such an input, unless it's empty, and then `encode` doesn't read its own ids back. test/inputs.sh tries each kind of input with each kind of output.
+- Nothing is printed into such an input, unless it's empty, and then `encode` doesn't read its own ids back. test/inputs.sh tries each kind of input with each kind of output, and checks that a missing one stops a run before it writes.
+- A save never removes an unfinished one that's an input. test/leftovers.sh kills real saves, and gives what they leave to each command.

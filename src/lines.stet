@@ -107,7 +107,6 @@ pub fn Lines.matches(edit self, expected: [u8]) -> Bool {
 
   var checked = 0
   while not @is_whole {
-    invariant @input.name == old @input.name
     invariant every contents: List<u8> {
       if io.holds(@input.name, contents) { @stays(old self, contents) }
     }

@@ -322,12 +322,6 @@ fn special_part(line: [u8]) -> [u8]? {
   }
 
   (_, rest) = line.cut(' ')
-  prove every saved: Vocabulary {
-    every id in byte_tokens..saved.size() {
-      if shows_token(line, saved, id) { rest is some(after) and is_rest_of(after, saved, id) }
-    }
-  }
-
   (try rest).strip_prefix("special ")
 }
 

@@ -82,6 +82,7 @@ pub fn PrefixTree.longest_start(self, bytes: [u8]) -> Size? {
 
   var node: Size = 0, best = @nodes[0].index
   while @step(node, bytes) is some(child) {
+    // The bytes start with this node's path, and `best` is the last text on the way to it.
     invariant node < @nodes.size and @nodes[node].path.is_prefix_of(bytes)
     invariant if best is some(index) { index < @texts.size and @texts[index].is_prefix_of(bytes) }
     invariant every other in @nodes {

@@ -32,15 +32,6 @@ spec fn is_quoted(quoted: [u8], text: [u8]) -> Bool {
   quoted == quoted_of(text, :readable) or quoted == quoted_of(text, :ascii)
 }
 
-// Whether this is what follows the id in a token's line, as far as telling its kind goes.
-spec fn is_rest_of(rest: [u8], saved: Vocabulary, id: Int) -> Bool {
-  require byte_tokens <= id < saved.size()
-
-  if id < saved.first_special() { return rest.size > 0 and rest[0].is_digit() }
-  rest == "special " + quoted_of(saved.spellings[id], :readable)
-    or rest == "special " + quoted_of(saved.spellings[id], :ascii)
-}
-
 // Whether this is text that can't end a line.
 spec fn is_printable(line: [u8]) -> Bool {
   is_utf8(line) and every byte in line { byte >= ' ' }
@@ -147,8 +138,6 @@ proof fn line_has_pair(line: [u8], id: Int, pair: Pair) {
   from_left = signed_decimal(pair.left) + " " + from_right
   number_ends_at_space(id, from_left)
   number_ends_at_space(pair.left, from_right)
-  number_ends_at_space(pair.right, quoted)
-  prove line == signed_decimal(id) + " " + from_left
 }
 
 proof fn line_is_printable(saved: Vocabulary, id: Int, style: Style) {

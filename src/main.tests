@@ -591,6 +591,7 @@ table Run | arguments: Str {
 }
 
 test "whatever fails, the output is the old one or the new one" with scenarios {
+  set_time_limit(120s)
   run = each(Run.all)
   with_tool(() => check_all_or_nothing(run.arguments))
 }

@@ -54,6 +54,16 @@ test "train counts every file, joins no word across two, and says if it stops ea
   })
 }
 
+test "train breaks a tie by the left tokens' bytes, and then the right tokens'" with scenarios {
+  with_tool(() => {
+    expect run_command("train --vocab-size 259", input: "ab\nab\nabc\naz") == CommandResult {
+      stdout: "bpe vocabulary of 259 tokens\n"
+        + "256 97 98 \"ab\"\n257 97 122 \"az\"\n258 256 99 \"abc\"\n",
+      stderr: "vocabulary: 259 tokens, from 3 merges\n",
+    }
+  })
+}
+
 // The merges that make a token of 2 a's, then one of 4, and so on.
 fn doubling_merges(count: Int) -> Text {
   var text = "bpe vocabulary of {256 + count} tokens\n", half = 97, spelling = "a"
@@ -279,6 +289,25 @@ test "encode prints the ids, and reports the hit rate and the compression" with 
   })
 }
 
+test "encode applies the lowest rank first, and the leftmost pair among equals" with scenarios {
+  with_tool(() => {
+    write_file(
+      "merges",
+      "bpe vocabulary of 259 tokens\n256 98 99 \"bc\"\n257 97 98 \"ab\"\n258 97 97 \"aa\"\n",
+    )
+    run = run_command("encode -m merges", input: "abc,aaa,aab")
+    expect run.exit_code == 0 and run.stdout == "97\n256\n44\n258\n97\n44\n97\n257\n"
+    expect run.stderr.contains("11 bytes in 8 tokens")
+  })
+}
+
+test "encode prints u16 ids with nothing around them" with scenarios {
+  with_tool(() => {
+    run = run_command("encode -m merges --format u16", input: "low lower")
+    expect run.exit_code == 0 and run.stdout.bytes == [1, 1, 2, 1, 'e', 0, 'r', 0]
+  })
+}
+
 test "the special text that starts first wins, then the longest, even inside a word"
     with scenarios {
   with_tool(() => {
@@ -409,6 +438,14 @@ test "the cache's options change the hit rate and not the ids" with scenarios {
   })
 }
 
+test "a full cache drops the word that was used longest ago" with scenarios {
+  with_tool(() => {
+    run = run_command("encode -m merges --cache-entries 2", input: " low a low b a")
+    expect run.exit_code == 0 and run.stdout == "258\n32\n97\n258\n32\n98\n32\n97\n"
+    expect run.stderr.contains("20.0% (1 of 5 words)")
+  })
+}
+
 test "any bytes come back from their ids, in each format" (
   pieces: List<(List<Letter>, List<u8>)>,
   format: Format,
@@ -494,6 +531,16 @@ test "a damaged merges file is refused" with scenarios {
   })
 }
 
+test "merges that have lost their last line are refused" with scenarios {
+  with_tool(() => {
+    write_file("merges", merges.trim_suffix("258 32 257 \" low\"\n"))
+    expect run_command("encode -m merges", input: "low") == CommandResult {
+      exit_code: 1,
+      stderr: "bpe: line 4 of the merges: the file is cut short\n",
+    }
+  })
+}
+
 test "merges that are followed by text are refused at its first line" with scenarios {
   with_tool(() => {
     write_file("merges", merges + "low low lower\nlow low lower\n")
@@ -512,6 +559,18 @@ test "merges that an editor has saved with a byte-order mark and CR LF are accep
   })
 }
 
+test "so are such merges with both styles of line, and no last newline" with scenarios {
+  with_tool(() => {
+    write_file(
+      "merges",
+      "\u{feff}bpe vocabulary of 258 tokens\r\n256 195 169 \"\\xc3\\xa9\"\r\n257 256 256 \"éé\"",
+    )
+    ids = "\u{1}\u{1}\0\0" + "!\0\0\0" + "\0\u{1}\0\0"
+    expect run_command("decode -m merges --format u32", input: ids)
+      == CommandResult { stdout: "éé!é" }
+  })
+}
+
 test "a missing input leaves the old output alone" with scenarios {
   command = each("train --vocab-size 259", "encode -m merges")
   with_tool(() => {
@@ -525,6 +584,16 @@ test "a missing input is named before anything is printed" with scenarios {
   with_tool(() => {
     expect run_command("encode corpus missing -m merges")
       == CommandResult { exit_code: 1, stderr: "bpe: \"missing\": no such file or folder\n" }
+  })
+}
+
+test "an output that's one of the inputs is refused, however it's spelled" with scenarios {
+  with_tool(() => {
+    write_file("a", "low")
+    write_file("b", "lower")
+    run = run_command("encode a b -m merges -o ./b")
+    expect run.exit_code == 2 and run.stdout == ""
+    expect run.stderr.contains("--out is one of the inputs") and read_file("b") == "lower"
   })
 }
 

@@ -9,10 +9,10 @@
 //
 // Only the parts and the special texts are needed. The rest is for people, and lets a reader notice
 // damage.
-import codec
 import io
 import system
 import ./blocks { is_unread }
+import ./escapes { Style, escape, styled_form, is_printable, unescape }
 import ./lines { Lines, lines_in }
 import ./vocabulary { Id, Pair, TokenCount, Vocabulary, byte_tokens, max_tokens }
 
@@ -20,77 +20,29 @@ part proofs/merges_file
 
 pub data InvalidLine { number: Int, reason: LogLine }
 
-// How the bytes between a line's quotes are written. Older files have every line in ASCII.
-pub type Style = readable | ascii
-
 spec fn heading_of(size: Int) -> [u8] { "bpe vocabulary of " + signed_decimal(size) + " tokens" }
 
-spec fn hex_digit(value: u8) -> u8 {
-  u8.wrap(value + if value < 10 { 48 } else { 87 })
-}
-
-spec fn escaped(byte: u8) -> [u8] {
-  match byte {
-    '\t' => ['\\', 't']
-    '\n' => ['\\', 'n']
-    '\r' => ['\\', 'r']
-    '\\' | '\'' | '"' => ['\\', byte]
-    ' '..='~' => [byte]
-    else => ['\\', 'x', hex_digit(byte >> 4), hex_digit(byte & 15)]
-  }
-}
-
-// The characters of several bytes that can't be seen, or upset an editor.
-spec fn is_hidden(point: Int) -> Bool {
-  0x80 <= point <= 0xa0 or 0x2000 <= point <= 0x200f or 0x2028 <= point <= 0x202f or point == 0xfeff
-}
-
-// Whether these bytes start with a whole character of several bytes that's written as itself.
-spec fn starts_shown(bytes: [u8]) -> Bool {
-  bytes.size > 0
-    and bytes[0] >= 128
-    and utf8_whole(bytes, 0)
-    and not is_hidden(utf8_point(bytes, 0))
-}
-
-spec fn readable_of(bytes: [u8]) -> [u8] {
-  decreases bytes.size
-
-  if bytes.size == 0 { return [] }
-  if not starts_shown(bytes) { return escaped(bytes[0]) + readable_of(bytes[1..]) }
-  size = utf8_width(bytes[0])
-  bytes[..size] + readable_of(bytes[size..])
-}
-
-// What's between the quotes.
-spec fn escapes_of(spelling: [u8], style: Style) -> [u8] {
-  match style {
-    :readable => readable_of(spelling)
-    :ascii => spelling.flat_map(byte => escaped(byte))
-  }
-}
-
-spec fn line_of(id: Int, pair: Pair, escapes: [u8]) -> [u8] {
+spec fn line_of(id: Int, pair: Pair, escaped: [u8]) -> [u8] {
   signed_decimal(id)
     + " "
     + signed_decimal(pair.left)
     + " "
     + signed_decimal(pair.right)
     + " \""
-    + escapes
+    + escaped
     + "\""
 }
 
-spec fn special_line_of(id: Int, escapes: [u8]) -> [u8] {
-  signed_decimal(id) + " special \"" + escapes + "\""
+spec fn special_line_of(id: Int, escaped: [u8]) -> [u8] {
+  signed_decimal(id) + " special \"" + escaped + "\""
 }
 
 spec fn line_for(vocabulary: Vocabulary, id: Int, style: Style) -> [u8] {
   require byte_tokens <= id < vocabulary.size()
 
-  escapes = escapes_of(vocabulary.spellings[id], style)
-  if id >= vocabulary.first_special() { return special_line_of(id, escapes) }
-  line_of(id, vocabulary.merges[id - byte_tokens], escapes)
+  escaped = styled_form(vocabulary.spellings[id], style)
+  if id >= vocabulary.first_special() { return special_line_of(id, escaped) }
+  line_of(id, vocabulary.merges[id - byte_tokens], escaped)
 }
 
 spec fn is_line_for(line: [u8], vocabulary: Vocabulary, id: Int) -> Bool {
@@ -135,109 +87,6 @@ fn heading(size: Int) -> Text {
   claim result == heading_of(size)
 
   "bpe vocabulary of {size} tokens"
-}
-
-// Returns the character that these bytes start with, if it has several and is written as itself.
-fn shown_character(bytes: [u8]) -> Str? {
-  claim (result is not none) == starts_shown(bytes)
-  claim if result is some(shown) { shown == bytes[..utf8_width(bytes[0])] }
-
-  (character, size) = try bytes.decode_char(0)
-  match Int(character) {
-    0..=0xa0 | 0x2000..=0x200f | 0x2028..=0x202f | 0xfeff => none
-    else => bytes[..size].utf8()
-  }
-}
-
-fn escape_all(bytes: [u8]) -> Text {
-  claim result == escapes_of(bytes, :ascii)
-
-  codec.escape_bytes(bytes)
-}
-
-fn escape(spelling: [u8], style: Style) -> Text {
-  claim result == escapes_of(spelling, style)
-
-  proof ascii_is_escaped(spelling)
-  if style is :ascii or spelling.is_ascii() { return escape_all(spelling) }
-
-  // The bytes from `start` to `at` are waiting to be escaped.
-  var text = "", start = 0, at = 0
-  while at < spelling.size {
-    invariant 0 <= start <= at <= spelling.size
-    invariant is_escaped_up_to(text, spelling, start, at)
-
-    proof escaping_goes_on(text, spelling, start, at)
-    spec before = text.bytes
-    if shown_character(spelling[at..]) is some(shown) {
-      if start < at { text.add(escape_all(spelling[start..at])) }
-      prove text == before + escapes_of(spelling[start..at], :ascii)
-      prove shown == spelling[at..at + utf8_width(spelling[at])]
-      text.add(shown)
-      at += shown.size
-      start = at
-    } else {
-      at += 1
-    }
-  }
-
-  text.add(escape_all(spelling[start..]))
-  text
-}
-
-// Returns the byte that the first escape or plain byte stands for, and how long that is.
-fn unescape_first(escapes: [u8]) -> (u8, Size)? {
-  claim every byte: u8 {
-    if escapes.starts_with(escaped(byte)) {
-      result is some((found, size)) and found == byte and size == escaped(byte).size
-    }
-  }
-
-  claim if escapes.size > 0 and escapes[0] >= 128 {
-    result is some((found, size)) and found == escapes[0] and size == 1
-  }
-
-  match escapes {
-    ['\\', 'x', high, low, ..] => (u8(16 * (try high.to_digit(16)) + (try low.to_digit(16))), 4)
-    ['\\', 't', ..] => ('\t', 2)
-    ['\\', 'n', ..] => ('\n', 2)
-    ['\\', 'r', ..] => ('\r', 2)
-    ['\\', byte, ..] => (byte, 2)
-    [byte, ..] => (byte, 1)
-    [] => none
-  }
-}
-
-// Undoes `escape`. It accepts more than that writes, so the caller has to check the line.
-fn unescape(escapes: [u8]) -> List<u8>? {
-  claim every original: List<u8> {
-    every style: Style {
-      if escapes == escapes_of(original, style) { result == original }
-    }
-  }
-
-  prove every original: List<u8> {
-    every style: Style {
-      if escapes == escapes_of(original, style) { stands_for(escapes, original) }
-    }
-  } by {
-    escapes_stand_for(original, style)
-  }
-
-  var text = List<u8>(), rest = escapes
-  while not rest.is_empty() {
-    invariant every original: List<u8> {
-      if stands_for(escapes, original) {
-        text.is_prefix_of(original) and stands_for(rest, original[text.size..])
-      }
-    }
-
-    (first, size) = try unescape_first(rest)
-    text.push(first)
-    rest = rest[size..]
-  }
-
-  text
 }
 
 fn token_line(vocabulary: Vocabulary, id: Int, style: Style) -> Text {

@@ -26,70 +26,10 @@ spec fn shows_token(line: [u8], saved: Vocabulary, id: Int) -> Bool {
   line.starts_with(merge_start(id, saved.merges[id - byte_tokens]))
 }
 
-spec fn quoted_of(text: [u8], style: Style) -> [u8] { "\"" + escapes_of(text, style) + "\"" }
+spec fn quoted_of(text: [u8], style: Style) -> [u8] { "\"" + styled_form(text, style) + "\"" }
 
 spec fn is_quoted(quoted: [u8], text: [u8]) -> Bool {
   quoted == quoted_of(text, :readable) or quoted == quoted_of(text, :ascii)
-}
-
-// Whether this is text that can't end a line.
-spec fn is_printable(line: [u8]) -> Bool {
-  is_utf8(line) and every byte in line { byte >= ' ' }
-}
-
-// Whether these are the bytes of `original` in turn, each escaped or, above 127, as itself.
-spec fn stands_for(escapes: [u8], original: [u8]) -> Bool {
-  decreases original.size
-
-  if original.size == 0 { return escapes.size == 0 }
-  first = if escapes.size > 0 and escapes[0] >= 128 { [original[0]] } else { escaped(original[0]) }
-  escapes.starts_with(first) and stands_for(escapes[first.size..], original[1..])
-}
-
-proof fn escapes_stand_for(original: [u8], style: Style) {
-  claim stands_for(escapes_of(original, style), original)
-  decreases original.size
-
-  if style is :readable and starts_shown(original) {
-    size = utf8_width(original[0])
-    escapes_stand_for(original[size..], style)
-  } else if original.size > 0 {
-    escapes_stand_for(original[1..], style)
-    prove original == [original[0]] + original[1..]
-  }
-}
-
-// Whether `text` is right for the bytes before `start`, and none from there to `at` is shown.
-spec fn is_escaped_up_to(text: [u8], spelling: [u8], start: Int, at: Int) -> Bool {
-  require 0 <= start <= at <= spelling.size
-
-  text + escapes_of(spelling[start..at], :ascii) + readable_of(spelling[at..])
-    == readable_of(spelling)
-}
-
-proof fn escaping_goes_on(text: [u8], spelling: [u8], start: Int, at: Int) {
-  require 0 <= start <= at < spelling.size, is_escaped_up_to(text, spelling, start, at)
-
-  spec end = at + utf8_width(spelling[at])
-  spec waiting = escapes_of(spelling[start..at], :ascii)
-  claim if starts_shown(spelling[at..]) {
-    end <= spelling.size
-      and is_escaped_up_to(text + waiting + spelling[at..end], spelling, end, end)
-  } else {
-    is_escaped_up_to(text, spelling, start, at + 1)
-  }
-}
-
-// The styles differ only where a character is shown.
-proof fn ascii_is_escaped(spelling: [u8]) {
-  claim if (every byte in spelling { byte < 128 })
-      or (every byte in readable_of(spelling) { byte < 128 }) {
-    readable_of(spelling) == escapes_of(spelling, :ascii)
-  }
-
-  decreases spelling.size
-
-  if spelling.size > 0 and not starts_shown(spelling) { ascii_is_escaped(spelling[1..]) }
 }
 
 proof fn ascii_line_has_one_style(saved: Vocabulary, id: Int) {
@@ -99,7 +39,7 @@ proof fn ascii_line_has_one_style(saved: Vocabulary, id: Int) {
     line_for(saved, id, :readable) == line_for(saved, id, :ascii)
   }
 
-  ascii_is_escaped(saved.spellings[id])
+  escapes.styles_agree_on_ascii(saved.spellings[id])
 }
 
 proof fn word_ends_at_space(word: [u8], rest: [u8]) {
@@ -125,10 +65,6 @@ proof fn heading_has_size(size: TokenCount) {
   prove heading_of(size) == "bpe" + " " + ("vocabulary" + " " + ("of" + " " + rest))
 }
 
-proof fn escapes_are_printable(spelling: [u8], style: Style) {
-  claim is_printable(escapes_of(spelling, style))
-}
-
 proof fn line_has_pair(line: [u8], id: Int, pair: Pair) {
   require 0 <= id <= 0xffff_ffff, line.starts_with(merge_start(id, pair))
   claim has_number(line, 1, pair.left) and has_number(line, 2, pair.right)
@@ -144,7 +80,7 @@ proof fn line_is_printable(saved: Vocabulary, id: Int, style: Style) {
   require byte_tokens <= id < saved.size()
   claim is_printable(line_for(saved, id, style))
 
-  escapes_are_printable(saved.spellings[id], style)
+  escapes.form_is_printable(saved.spellings[id], style)
 }
 
 proof fn lines_read_back(lines: [[u8]]) {

@@ -17,7 +17,7 @@ pub type Lines {
 
 // The current line and all those after it, in a file with these contents. There are none if the
 // file doesn't have that line.
-pub spec fn Lines.left(self, contents: [u8]) -> [[u8]] {
+pub spec fn Lines.remaining(self, contents: [u8]) -> [[u8]] {
   // What's been read of the line is its start, but may have the CR of its ending too.
   claim result.size == 0 or @line.is_prefix_of(result[0] + "\r")
 
@@ -28,7 +28,7 @@ pub spec fn Lines.left(self, contents: [u8]) -> [[u8]] {
 
 // Whether this is still at the line that `earlier` was at.
 pub spec fn Lines.stays(self, earlier: Lines, contents: [u8]) -> Bool {
-  earlier.left(contents).size == 0 or @left(contents) == earlier.left(contents)
+  earlier.remaining(contents).size == 0 or @remaining(contents) == earlier.remaining(contents)
 }
 
 // It starts at an empty line, before the file's first.
@@ -37,7 +37,9 @@ pub fn Lines.new(take input: io.Reader) -> Lines {
   spec name = (old input.name)
   claim if succeeds { result.input.name == name and result.is_whole }
   claim every contents: List<u8> {
-    if succeeds and io.holds(name, contents) { result.left(contents) == [[]] + lines_in(contents) }
+    if succeeds and io.holds(name, contents) {
+      result.remaining(contents) == [[]] + lines_in(contents)
+    }
   }
 
   _ = input.fill(3)
@@ -82,9 +84,9 @@ pub fn Lines.next(edit self) -> Bool {
   proved require @is_whole
   claim @input.name == old @input.name
   claim every contents: List<u8> {
-    left = (old self).left(contents)
-    if succeeds and io.holds(@input.name, contents) and left.size > 0 {
-      result == (left.size > 1) and (not result or @left(contents) == left[1..])
+    ahead = (old self).remaining(contents)
+    if succeeds and io.holds(@input.name, contents) and ahead.size > 0 {
+      result == (ahead.size > 1) and (not result or @remaining(contents) == ahead[1..])
     }
   }
 
@@ -99,9 +101,9 @@ pub fn Lines.matches(edit self, expected: [u8]) -> Bool {
   claim @input.name == old @input.name
   claim if succeeds and result { @is_whole }
   claim every contents: List<u8> {
-    left = (old self).left(contents)
-    if succeeds and io.holds(@input.name, contents) and left.size > 0 {
-      @left(contents) == left and result == (left[0] == expected)
+    ahead = (old self).remaining(contents)
+    if succeeds and io.holds(@input.name, contents) and ahead.size > 0 {
+      @remaining(contents) == ahead and result == (ahead[0] == expected)
     }
   }
 

@@ -20,9 +20,9 @@ import ./vocabulary { Id, Pair, TokenCount, Vocabulary, byte_tokens, max_tokens 
 
 part merges_file/reading, merges_file/writing, proofs/merges_file
 
-spec fn heading_of(size: Int) -> [u8] { "bpe vocabulary of " + signed_decimal(size) + " tokens" }
+spec fn heading_form(size: Int) -> [u8] { "bpe vocabulary of " + signed_decimal(size) + " tokens" }
 
-spec fn line_of(id: Int, pair: Pair, escaped: [u8]) -> [u8] {
+spec fn merge_line_form(id: Int, pair: Pair, escaped: [u8]) -> [u8] {
   signed_decimal(id)
     + " "
     + signed_decimal(pair.left)
@@ -33,50 +33,54 @@ spec fn line_of(id: Int, pair: Pair, escaped: [u8]) -> [u8] {
     + "\""
 }
 
-spec fn special_line_of(id: Int, escaped: [u8]) -> [u8] {
+spec fn special_line_form(id: Int, escaped: [u8]) -> [u8] {
   signed_decimal(id) + " special \"" + escaped + "\""
 }
 
-spec fn line_for(vocabulary: Vocabulary, id: Int, style: Style) -> [u8] {
+// The line for a token of either kind.
+spec fn token_line_form(vocabulary: Vocabulary, id: Int, style: Style) -> [u8] {
   require byte_tokens <= id < vocabulary.size()
 
   escaped = styled_form(vocabulary.spellings[id], style)
-  if id >= vocabulary.first_special() { return special_line_of(id, escaped) }
-  line_of(id, vocabulary.merges[id - byte_tokens], escaped)
+  if id >= vocabulary.first_special() { return special_line_form(id, escaped) }
+  merge_line_form(id, vocabulary.merges[id - byte_tokens], escaped)
 }
 
-spec fn is_line_for(line: [u8], vocabulary: Vocabulary, id: Int) -> Bool {
+// Whether this is the token's line, in either style.
+spec fn defines_token(line: [u8], vocabulary: Vocabulary, id: Int) -> Bool {
   require byte_tokens <= id < vocabulary.size()
 
-  line == line_for(vocabulary, id, :readable) or line == line_for(vocabulary, id, :ascii)
+  line == token_line_form(vocabulary, id, :readable)
+    or line == token_line_form(vocabulary, id, :ascii)
 }
 
 // Whether these are the heading and then a line for each token after the bytes, in either style.
-spec fn are_lines_of(lines: [[u8]], saved: Vocabulary) -> Bool {
+spec fn defines_vocabulary(lines: [[u8]], saved: Vocabulary) -> Bool {
   lines.size == saved.size() - byte_tokens + 1
-    and lines[0] == heading_of(saved.size())
-    and every index in 1..lines.size { is_line_for(lines[index], saved, byte_tokens + index - 1) }
+    and lines[0] == heading_form(saved.size())
+    and every index in 1..lines.size { defines_token(lines[index], saved, byte_tokens + index - 1) }
 }
 
 // The heading, and then the lines for the first `count` tokens after the bytes.
-spec fn lines_of(vocabulary: Vocabulary, count: Int, style: Style) -> [[u8]] {
+spec fn first_lines(vocabulary: Vocabulary, count: Int, style: Style) -> [[u8]] {
   require 0 <= count <= vocabulary.size() - byte_tokens
   decreases count
   claim result.size == count + 1
-  claim result[0] == heading_of(vocabulary.size())
+  claim result[0] == heading_form(vocabulary.size())
   claim every index in 1..=count {
-    result[index] == line_for(vocabulary, byte_tokens + index - 1, style)
+    result[index] == token_line_form(vocabulary, byte_tokens + index - 1, style)
   }
 
-  if count == 0 { return [heading_of(vocabulary.size())] }
-  lines_of(vocabulary, count - 1, style) + [line_for(vocabulary, byte_tokens + count - 1, style)]
+  if count == 0 { return [heading_form(vocabulary.size())] }
+  first_lines(vocabulary, count - 1, style)
+    + [token_line_form(vocabulary, byte_tokens + count - 1, style)]
 }
 
 spec fn joined(lines: [[u8]]) -> [u8] { lines.flat_map(line => line + "\n") }
 
 // What a vocabulary's file holds.
 pub spec fn written(vocabulary: Vocabulary, style: Style) -> [u8] {
-  joined(lines_of(vocabulary, vocabulary.size() - byte_tokens, style))
+  joined(first_lines(vocabulary, vocabulary.size() - byte_tokens, style))
 }
 
 spec fn is_saved_as(vocabulary: Vocabulary, file: [u8]) -> Bool {

@@ -150,8 +150,8 @@ test "tokens that start or end anywhere in a text read back, in either style" (
 
   vocabulary.add_special(text)
 
-  var file = "{heading(vocabulary.size())}\n"
-  for id in byte_tokens..vocabulary.size() { file.add("{token_line(vocabulary, id, style)}\n") }
+  var file = "{write_heading(vocabulary.size())}\n"
+  for id in byte_tokens..vocabulary.size() { file.add("{write_line(vocabulary, id, style)}\n") }
   expect file.count("\n") == 1 + text.size
   expect parse(file).merges == vocabulary.merges and parse(file).spellings == vocabulary.spellings
 }

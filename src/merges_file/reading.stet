@@ -13,18 +13,18 @@ const long_line = 1 << 20
 
 fn parse_heading(line: [u8]) -> TokenCount? {
   claim every size: TokenCount {
-    if line == heading_of(size) { result == size }
+    if line == heading_form(size) { result == size }
   }
 
-  claim if result is some(size) { line == heading_of(size) }
+  claim if result is some(size) { line == heading_form(size) }
 
-  prove every size: TokenCount { has_number(heading_of(size), 3, size) } by {
+  prove every size: TokenCount { has_number(heading_form(size), 3, size) } by {
     heading_has_size(size)
   }
 
   digits = try line.words().get(3)
   size = try TokenCount.of(try digits.parse_digits(10))
-  if line == heading(size) { size } else { none }
+  if line == write_heading(size) { size } else { none }
 }
 
 fn parse_pair(line: [u8]) -> Pair? {
@@ -36,11 +36,11 @@ fn parse_pair(line: [u8]) -> Pair? {
   Pair { left: try Id.of(try left.parse_digits(10)), right: try Id.of(try right.parse_digits(10)) }
 }
 
-// Returns what follows "special " in a special token's line.
-fn special_part(line: [u8]) -> [u8]? {
+// Returns the rest of a line that has `special_mark` after its first word, whatever id that is.
+fn after_special_mark(line: [u8]) -> [u8]? {
   claim every saved: Vocabulary {
     every id in byte_tokens..saved.size() {
-      if shows_token(line, saved, id) {
+      if identifies_token(line, saved, id) {
         if result is some(quoted) {
           id >= saved.first_special() and is_quoted(quoted, saved.spellings[id])
         } else {
@@ -51,7 +51,7 @@ fn special_part(line: [u8]) -> [u8]? {
   }
 
   (_, rest) = line.cut(' ')
-  (try rest).strip_prefix("special ")
+  (try rest).strip_prefix(special_mark)
 }
 
 fn parse_quoted(quoted: [u8]) -> List<u8>? {
@@ -67,7 +67,7 @@ fn bad_special(number: Int) -> InvalidLine {
 }
 
 // Adds the token that's on the line with this number. For a merge, the line's start is enough.
-fn add_token(edit vocabulary: Vocabulary, line: [u8], number: Int) {
+fn add_parsed_token(edit vocabulary: Vocabulary, line: [u8], number: Int) {
   require vocabulary.size() < max_tokens
   claim if succeeds {
     vocabulary.size() == old vocabulary.size() + 1 and is_start_of(old vocabulary, vocabulary)
@@ -76,14 +76,14 @@ fn add_token(edit vocabulary: Vocabulary, line: [u8], number: Int) {
   claim every saved: Vocabulary {
     if is_start_of(old vocabulary, saved)
         and old vocabulary.size() < saved.size()
-        and shows_token(line, saved, old vocabulary.size()) {
+        and identifies_token(line, saved, old vocabulary.size()) {
       succeeds and is_start_of(vocabulary, saved)
     }
   }
 
   spec id = vocabulary.size()
   prove every saved: Vocabulary {
-    if id < saved.first_special() and shows_token(line, saved, id) {
+    if id < saved.first_special() and identifies_token(line, saved, id) {
       pair = saved.merges[id - byte_tokens]
       has_number(line, 1, pair.left) and has_number(line, 2, pair.right)
     }
@@ -91,7 +91,7 @@ fn add_token(edit vocabulary: Vocabulary, line: [u8], number: Int) {
     line_has_pair(line, id, saved.merges[id - byte_tokens])
   }
 
-  if special_part(line) is some(quoted) {
+  if after_special_mark(line) is some(quoted) {
     text = parse_quoted(quoted) else fail bad_special(number)
     vocabulary.add_special(text) catch e { fail InvalidLine { number, reason: e.message } }
     return
@@ -102,53 +102,54 @@ fn add_token(edit vocabulary: Vocabulary, line: [u8], number: Int) {
 }
 
 // Reads enough of the current line to tell its token, which is all of it only for a special one.
-fn read_enough(edit lines: Lines, id: Int) {
+fn read_line_start(edit lines: Lines, id: Int) {
   claim lines.input.name == old lines.input.name
   claim every contents: List<u8> {
-    left = (old lines).left(contents)
-    if succeeds and io.holds(lines.input.name, contents) and left.size > 0 {
-      lines.left(contents) == left and every saved: Vocabulary {
-        if byte_tokens <= id < saved.size() and is_line_for(left[0], saved, id) {
-          shows_token(lines.line, saved, id)
+    ahead = (old lines).remaining(contents)
+    if succeeds and io.holds(lines.input.name, contents) and ahead.size > 0 {
+      lines.remaining(contents) == ahead and every saved: Vocabulary {
+        if byte_tokens <= id < saved.size() and defines_token(ahead[0], saved, id) {
+          identifies_token(lines.line, saved, id)
         }
       }
     }
   }
 
   lines.read_up_to(long_line)
-  if not lines.is_whole and lines.line.starts_with("{id} special \"") {
+  if not lines.is_whole and lines.line.starts_with(special_opening(id)) {
     lines.read_up_to(system.no_limit)
   }
 }
 
-fn is_token_line(line: [u8], vocabulary: Vocabulary, id: Int) -> Bool {
+// Whether writing this token gives the line again.
+fn is_written_back(line: [u8], vocabulary: Vocabulary, id: Int) -> Bool {
   require byte_tokens <= id < vocabulary.size()
-  claim result == is_line_for(line, vocabulary, id)
+  claim result == defines_token(line, vocabulary, id)
 
   // A readable line that shows no character is the same as the ASCII one.
   proof ascii_line_has_one_style(vocabulary, id)
-  line == token_line(vocabulary, id, if line.is_ascii() { :ascii } else { :readable })
+  line == write_line(vocabulary, id, if line.is_ascii() { :ascii } else { :readable })
 }
 
-// Whether the current line is this token's.
-fn is_at_token(edit lines: Lines, vocabulary: Vocabulary, id: Int) -> Bool {
+// Whether the current line is this token's. The rest of a long one is only read while it's right.
+fn confirm_token(edit lines: Lines, vocabulary: Vocabulary, id: Int) -> Bool {
   require byte_tokens <= id < vocabulary.size()
   claim lines.input.name == old lines.input.name
   claim if succeeds and result { lines.is_whole }
   claim every contents: List<u8> {
-    left = (old lines).left(contents)
-    if succeeds and io.holds(lines.input.name, contents) and left.size > 0 {
-      lines.left(contents) == left and result == is_line_for(left[0], vocabulary, id)
+    ahead = (old lines).remaining(contents)
+    if succeeds and io.holds(lines.input.name, contents) and ahead.size > 0 {
+      lines.remaining(contents) == ahead and result == defines_token(ahead[0], vocabulary, id)
     }
   }
 
-  if lines.is_whole { return is_token_line(lines.line, vocabulary, id) }
-  lines.matches(token_line(vocabulary, id, :readable))
-    or lines.matches(token_line(vocabulary, id, :ascii))
+  if lines.is_whole { return is_written_back(lines.line, vocabulary, id) }
+  lines.matches(write_line(vocabulary, id, :readable))
+    or lines.matches(write_line(vocabulary, id, :ascii))
 }
 
 // Reads the line with this number, and adds its token.
-fn add_line(edit vocabulary: Vocabulary, edit lines: Lines, number: Int) {
+fn read_token(edit vocabulary: Vocabulary, edit lines: Lines, number: Int) {
   require vocabulary.size() < max_tokens
   claim lines.input.name == old lines.input.name
   claim if succeeds {
@@ -158,30 +159,31 @@ fn add_line(edit vocabulary: Vocabulary, edit lines: Lines, number: Int) {
   }
 
   claim every contents: List<u8> {
-    left = (old lines).left(contents)
-    if succeeds and io.holds(lines.input.name, contents) and left.size > 0 {
-      lines.left(contents) == left and is_line_for(left[0], vocabulary, old vocabulary.size())
+    ahead = (old lines).remaining(contents)
+    if succeeds and io.holds(lines.input.name, contents) and ahead.size > 0 {
+      lines.remaining(contents) == ahead
+        and defines_token(ahead[0], vocabulary, old vocabulary.size())
     }
   }
 
   claim every contents: List<u8> {
     every saved: Vocabulary {
       if io.holds(lines.input.name, contents)
-          and (old lines).left(contents).first() is some(line)
+          and (old lines).remaining(contents).first() is some(line)
           and is_start_of(old vocabulary, saved)
           and old vocabulary.size() < saved.size()
-          and is_line_for(line, saved, old vocabulary.size()) {
+          and defines_token(line, saved, old vocabulary.size()) {
         fails io.Error or (succeeds and is_start_of(vocabulary, saved))
       }
     }
   }
 
   id = vocabulary.size()
-  read_enough(edit lines, id)
-  add_token(edit vocabulary, lines.line, number)
+  read_line_start(edit lines, id)
+  add_parsed_token(edit vocabulary, lines.line, number)
 
   // This also stops a short file from doubling a token's size until memory runs out.
-  if not is_at_token(edit lines, vocabulary, id) {
+  if not confirm_token(edit lines, vocabulary, id) {
     if id >= vocabulary.first_special() { fail bad_special(number) }
     fail InvalidLine { number, reason: "the id or the bytes don't match the merge" }
   }
@@ -193,10 +195,10 @@ fn read_heading(edit lines: Lines) -> TokenCount? {
   claim lines.input.name == old lines.input.name
   claim if succeeds and result is not none { lines.is_whole }
   claim every contents: List<u8> {
-    left = (old lines).left(contents)
-    if succeeds and io.holds(lines.input.name, contents) and left.size > 0 {
-      (result is none or lines.left(contents) == left[1..]) and every size: TokenCount {
-        (result == size) == (left.size > 1 and left[1] == heading_of(size))
+    ahead = (old lines).remaining(contents)
+    if succeeds and io.holds(lines.input.name, contents) and ahead.size > 0 {
+      (result is none or lines.remaining(contents) == ahead[1..]) and every size: TokenCount {
+        (result == size) == (ahead.size > 1 and ahead[1] == heading_form(size))
       }
     }
   }
@@ -227,12 +229,12 @@ pub fn read(take input: io.Reader) -> Vocabulary {
 
   // Nothing else is accepted: every line is its token's in one of the styles, and none is missing.
   claim every contents: List<u8> {
-    if succeeds and io.holds(name, contents) { are_lines_of(lines_in(contents), result) }
+    if succeeds and io.holds(name, contents) { defines_vocabulary(lines_in(contents), result) }
   }
 
   prove every contents: List<u8> {
     every saved: Vocabulary {
-      if is_saved_as(saved, contents) { are_lines_of(lines_in(contents), saved) }
+      if is_saved_as(saved, contents) { defines_vocabulary(lines_in(contents), saved) }
     }
   } by {
     file_has_its_lines(saved, :readable)
@@ -250,10 +252,10 @@ pub fn read(take input: io.Reader) -> Vocabulary {
       all = lines_in(contents)
       if io.holds(name, contents) {
         number - 2 < all.size
-          and lines.left(contents) == all[number - 2..]
-          and all[0] == heading_of(size)
+          and lines.remaining(contents) == all[number - 2..]
+          and all[0] == heading_form(size)
           and every done in 1..number - 1 {
-            is_line_for(all[done], vocabulary, byte_tokens + done - 1)
+            defines_token(all[done], vocabulary, byte_tokens + done - 1)
           }
       }
     }
@@ -270,7 +272,7 @@ pub fn read(take input: io.Reader) -> Vocabulary {
       fail InvalidLine { number, reason: "there are more tokens than the heading says" }
     }
 
-    add_line(edit vocabulary, edit lines, number)
+    read_token(edit vocabulary, edit lines, number)
     number += 1
   }
 

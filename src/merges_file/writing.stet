@@ -1,18 +1,24 @@
 // Writes a vocabulary as its file.
 part of merges_file
 
-fn heading(size: Int) -> Text {
-  claim result == heading_of(size)
+// What a special token's line has after its id, where a merge's has its two parts.
+const special_mark = "special "
+
+fn write_heading(size: Int) -> Text {
+  claim result == heading_form(size)
 
   "bpe vocabulary of {size} tokens"
 }
 
-fn token_line(vocabulary: Vocabulary, id: Int, style: Style) -> Text {
+// What a special token's line has before its text.
+fn special_opening(id: Int) -> Text { "{id} {special_mark}\"" }
+
+fn write_line(vocabulary: Vocabulary, id: Int, style: Style) -> Text {
   require byte_tokens <= id < vocabulary.size()
-  claim result == line_for(vocabulary, id, style)
+  claim result == token_line_form(vocabulary, id, style)
 
   spelling = escape(vocabulary.spellings[id], style)
-  if id >= vocabulary.first_special() { return "{id} special \"{spelling}\"" }
+  if id >= vocabulary.first_special() { return "{special_opening(id)}{spelling}\"" }
 
   pair = vocabulary.merges[id - byte_tokens]
   "{id} {pair.left} {pair.right} \"{spelling}\""
@@ -25,11 +31,11 @@ pub fn write(vocabulary: Vocabulary) -> Text {
   claim is_utf8(result) and lines_in(result).size == 1 + vocabulary.size() - byte_tokens
 
   proof file_has_its_lines(vocabulary, :readable)
-  var text = "{heading(vocabulary.size())}\n"
+  var text = "{write_heading(vocabulary.size())}\n"
   for id in byte_tokens..vocabulary.size() {
-    invariant text == joined(lines_of(vocabulary, id - byte_tokens, :readable))
+    invariant text == joined(first_lines(vocabulary, id - byte_tokens, :readable))
 
-    text.add("{token_line(vocabulary, id, :readable)}\n")
+    text.add("{write_line(vocabulary, id, :readable)}\n")
   }
 
   text

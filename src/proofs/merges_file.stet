@@ -19,10 +19,10 @@ spec fn merge_start(id: Int, pair: Pair) -> [u8] {
 }
 
 // Whether this is enough of a token's line to tell what the token is.
-spec fn shows_token(line: [u8], saved: Vocabulary, id: Int) -> Bool {
+spec fn identifies_token(line: [u8], saved: Vocabulary, id: Int) -> Bool {
   require byte_tokens <= id < saved.size()
 
-  if id >= saved.first_special() { return is_line_for(line, saved, id) }
+  if id >= saved.first_special() { return defines_token(line, saved, id) }
   line.starts_with(merge_start(id, saved.merges[id - byte_tokens]))
 }
 
@@ -34,9 +34,9 @@ spec fn is_quoted(quoted: [u8], text: [u8]) -> Bool {
 
 proof fn ascii_line_has_one_style(saved: Vocabulary, id: Int) {
   require byte_tokens <= id < saved.size()
-  claim every byte in line_for(saved, id, :ascii) { byte < 128 }
-  claim if every byte in line_for(saved, id, :readable) { byte < 128 } {
-    line_for(saved, id, :readable) == line_for(saved, id, :ascii)
+  claim every byte in token_line_form(saved, id, :ascii) { byte < 128 }
+  claim if every byte in token_line_form(saved, id, :readable) { byte < 128 } {
+    token_line_form(saved, id, :readable) == token_line_form(saved, id, :ascii)
   }
 
   escapes.styles_agree_on_ascii(saved.spellings[id])
@@ -55,14 +55,14 @@ proof fn number_ends_at_space(number: Int, rest: [u8]) {
 }
 
 proof fn heading_has_size(size: TokenCount) {
-  claim has_number(heading_of(size), 3, size) and is_printable(heading_of(size))
+  claim has_number(heading_form(size), 3, size) and is_printable(heading_form(size))
 
   rest = signed_decimal(size) + " " + "tokens"
   number_ends_at_space(size, "tokens")
   word_ends_at_space("of", rest)
   word_ends_at_space("vocabulary", "of" + " " + rest)
   word_ends_at_space("bpe", "vocabulary" + " " + ("of" + " " + rest))
-  prove heading_of(size) == "bpe" + " " + ("vocabulary" + " " + ("of" + " " + rest))
+  prove heading_form(size) == "bpe" + " " + ("vocabulary" + " " + ("of" + " " + rest))
 }
 
 proof fn line_has_pair(line: [u8], id: Int, pair: Pair) {
@@ -78,7 +78,7 @@ proof fn line_has_pair(line: [u8], id: Int, pair: Pair) {
 
 proof fn line_is_printable(saved: Vocabulary, id: Int, style: Style) {
   require byte_tokens <= id < saved.size()
-  claim is_printable(line_for(saved, id, style))
+  claim is_printable(token_line_form(saved, id, style))
 
   escapes.form_is_printable(saved.spellings[id], style)
 }
@@ -97,9 +97,9 @@ proof fn lines_read_back(lines: [[u8]]) {
 
 proof fn file_has_its_lines(saved: Vocabulary, style: Style) {
   claim is_utf8(written(saved, style)) and not written(saved, style).starts_with("\u{feff}")
-  claim are_lines_of(written(saved, style).line_list(), saved)
+  claim defines_vocabulary(written(saved, style).line_list(), saved)
 
-  lines = lines_of(saved, saved.size() - byte_tokens, style)
+  lines = first_lines(saved, saved.size() - byte_tokens, style)
   prove every index in 1..lines.size { is_printable(lines[index]) } by {
     line_is_printable(saved, byte_tokens + index - 1, style)
   }

@@ -26,9 +26,16 @@ pub spec fn Lines.remaining(self, contents: [u8]) -> [[u8]] {
   if @is_whole { [@line] + unread.line_list() } else { (@line + unread).line_list() }
 }
 
-// Whether this is still at the line that `earlier` was at.
-pub spec fn Lines.stays(self, earlier: Lines, contents: [u8]) -> Bool {
-  earlier.remaining(contents).size == 0 or @remaining(contents) == earlier.remaining(contents)
+// The whole of the current line, or none unless the file holds these contents and has that line.
+pub spec fn Lines.current(self, contents: [u8]) -> [u8]? {
+  if io.holds(@input.name, contents) { @remaining(contents).first() } else { none }
+}
+
+// Whether this is still at the line that `earlier` was at, whatever the file holds.
+pub spec fn Lines.stays(self, earlier: Lines) -> Bool {
+  every contents: List<u8> {
+    earlier.current(contents) is none or @remaining(contents) == earlier.remaining(contents)
+  }
 }
 
 // It starts at an empty line, before the file's first.
@@ -52,9 +59,7 @@ fn Lines.read_piece(edit self) {
   proved require not @is_whole
   claim @input.name == old @input.name
   claim if succeeds { @is_whole or (old @line).is_prefix_of(@line) }
-  claim every contents: List<u8> {
-    if succeeds and io.holds(@input.name, contents) { @stays(old self, contents) }
-  }
+  claim if succeeds { @stays(old self) }
 
   if @input.fill(1) == 0 {
     @is_whole = true
@@ -72,9 +77,7 @@ fn Lines.read_piece(edit self) {
 pub fn Lines.read_up_to(edit self, size: Int) {
   claim @input.name == old @input.name
   claim if succeeds { @is_whole or @line.size >= size }
-  claim every contents: List<u8> {
-    if succeeds and io.holds(@input.name, contents) { @stays(old self, contents) }
-  }
+  claim if succeeds { @stays(old self) }
 
   while not @is_whole and @line.size < size { @read_piece() }
 }
@@ -84,9 +87,9 @@ pub fn Lines.next(edit self) -> Bool {
   proved require @is_whole
   claim @input.name == old @input.name
   claim every contents: List<u8> {
-    ahead = (old self).remaining(contents)
-    if succeeds and io.holds(@input.name, contents) and ahead.size > 0 {
-      result == (ahead.size > 1) and (not result or @remaining(contents) == ahead[1..])
+    if succeeds and (old self).current(contents) is not none {
+      later = (old self).remaining(contents)[1..]
+      result == (later.size > 0) and (not result or @remaining(contents) == later)
     }
   }
 
@@ -100,18 +103,14 @@ pub fn Lines.next(edit self) -> Bool {
 pub fn Lines.matches(edit self, expected: [u8]) -> Bool {
   claim @input.name == old @input.name
   claim if succeeds and result { @is_whole }
+  claim if succeeds { @stays(old self) }
   claim every contents: List<u8> {
-    ahead = (old self).remaining(contents)
-    if succeeds and io.holds(@input.name, contents) and ahead.size > 0 {
-      @remaining(contents) == ahead and result == (ahead[0] == expected)
-    }
+    if succeeds and (old self).current(contents) is some(line) { result == (line == expected) }
   }
 
   var checked = 0
   while not @is_whole {
-    invariant every contents: List<u8> {
-      if io.holds(@input.name, contents) { @stays(old self, contents) }
-    }
+    invariant @stays(old self)
 
     // The last byte could be the CR of a line ending.
     end = max(@line.size - 1, 0)

@@ -104,11 +104,11 @@ fn add_parsed_token(edit vocabulary: Vocabulary, line: [u8], number: Int) {
 // Reads enough of the current line to tell its token, which is all of it only for a special one.
 fn read_line_start(edit lines: Lines, id: Int) {
   claim lines.input.name == old lines.input.name
+  claim if succeeds { lines.stays(old lines) }
   claim every contents: List<u8> {
-    ahead = (old lines).remaining(contents)
-    if succeeds and io.holds(lines.input.name, contents) and ahead.size > 0 {
-      lines.remaining(contents) == ahead and every saved: Vocabulary {
-        if byte_tokens <= id < saved.size() and defines_token(ahead[0], saved, id) {
+    if succeeds and (old lines).current(contents) is some(line) {
+      every saved: Vocabulary {
+        if byte_tokens <= id < saved.size() and defines_token(line, saved, id) {
           identifies_token(lines.line, saved, id)
         }
       }
@@ -136,10 +136,10 @@ fn confirm_token(edit lines: Lines, vocabulary: Vocabulary, id: Int) -> Bool {
   require byte_tokens <= id < vocabulary.size()
   claim lines.input.name == old lines.input.name
   claim if succeeds and result { lines.is_whole }
+  claim if succeeds { lines.stays(old lines) }
   claim every contents: List<u8> {
-    ahead = (old lines).remaining(contents)
-    if succeeds and io.holds(lines.input.name, contents) and ahead.size > 0 {
-      lines.remaining(contents) == ahead and result == defines_token(ahead[0], vocabulary, id)
+    if succeeds and (old lines).current(contents) is some(line) {
+      result == defines_token(line, vocabulary, id)
     }
   }
 
@@ -158,18 +158,16 @@ fn read_token(edit vocabulary: Vocabulary, edit lines: Lines, number: Int) {
       and is_start_of(old vocabulary, vocabulary)
   }
 
+  claim if succeeds { lines.stays(old lines) }
   claim every contents: List<u8> {
-    ahead = (old lines).remaining(contents)
-    if succeeds and io.holds(lines.input.name, contents) and ahead.size > 0 {
-      lines.remaining(contents) == ahead
-        and defines_token(ahead[0], vocabulary, old vocabulary.size())
+    if succeeds and (old lines).current(contents) is some(line) {
+      defines_token(line, vocabulary, old vocabulary.size())
     }
   }
 
   claim every contents: List<u8> {
     every saved: Vocabulary {
-      if io.holds(lines.input.name, contents)
-          and (old lines).remaining(contents).first() is some(line)
+      if (old lines).current(contents) is some(line)
           and is_start_of(old vocabulary, saved)
           and old vocabulary.size() < saved.size()
           and defines_token(line, saved, old vocabulary.size()) {
@@ -195,10 +193,10 @@ fn read_heading(edit lines: Lines) -> TokenCount? {
   claim lines.input.name == old lines.input.name
   claim if succeeds and result is not none { lines.is_whole }
   claim every contents: List<u8> {
-    ahead = (old lines).remaining(contents)
-    if succeeds and io.holds(lines.input.name, contents) and ahead.size > 0 {
-      (result is none or lines.remaining(contents) == ahead[1..]) and every size: TokenCount {
-        (result == size) == (ahead.size > 1 and ahead[1] == heading_form(size))
+    if succeeds and (old lines).current(contents) is not none {
+      later = (old lines).remaining(contents)[1..]
+      (result is none or lines.remaining(contents) == later) and every size: TokenCount {
+        (result == size) == (later.size > 0 and later[0] == heading_form(size))
       }
     }
   }

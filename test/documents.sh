@@ -1,6 +1,7 @@
 #!/bin/sh
 # Runs the built program on thousands of documents, and on large files of special texts.
 set -eu
+. "$(dirname "$0")/helpers.sh"
 
 mkdir docs
 awk 'BEGIN {
@@ -37,9 +38,7 @@ cat docs/* > bare
 # If the last input can't be read, or is the output, nothing is saved.
 cp ids saved
 for last in 'missing 1' 'docs 1' 'ids 2'; do
-  code=0
-  "$PROGRAM" encode docs/* "${last% *}" -m merges -o ids 2> err || code=$?
-  test "$code" = "${last#* }"
+  expect_exit "${last#* }" '' "$PROGRAM" encode docs/* "${last% *}" -m merges -o ids
   cmp ids saved
 done
 
@@ -58,7 +57,5 @@ test "$(echo $(cat counts))" = '1000000 257 1 256 1 97'
 "$PROGRAM" train --vocab-size 65536 $(seq -f '--special=%g' 65280) -o full < /dev/null
 test "$(printf 65280 | "$PROGRAM" encode -m full -f u16 | od -An -tx1 | tr -d ' ')" = ffff
 "$PROGRAM" train --vocab-size 65537 $(seq -f '--special=%g' 65281) -o wide < /dev/null
-code=0
-"$PROGRAM" encode -m wide -f u16 < /dev/null 2> err || code=$?
-test "$code" = 2
-grep -q '65537 tokens are too many for --format u16' err
+expect_exit 2 '65537 tokens are too many for --format u16' \
+  "$PROGRAM" encode -m wide -f u16 < /dev/null

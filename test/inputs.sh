@@ -3,13 +3,12 @@
 # is refused just when it would change that input. The simulated machine has no descriptors to try
 # this with.
 set -eu
+. "$(dirname "$0")/helpers.sh"
 
 printf 'low low lower\n' > text
 "$PROGRAM" train text --vocab-size 259 -o merges 2> err
 printf '257\n258\n' > ids  # This is a text too.
 ln -s in link
-
-failures=0
 
 # Runs a shell line with a copy of $original as `in`. Checks its exit code, that `in` is as it was,
 # and that its messages have the third argument, if there is one.
@@ -18,13 +17,8 @@ check() {
   cp "$original" in
   ln in hard_link
   echo old > other
-  code=0
-  sh -c "$2" > printed 2> err || code=$?
-  if [ "$code" != "$1" ] || ! cmp -s in "$original" || { [ $# = 3 ] && ! grep -qF -- "$3" err; }
-  then
-    echo "$2: expected exit code $1 and the same input, but got $code: $(head -n 1 err)"
-    failures=$((failures + 1))
-  fi
+  expect_exit "$1" "${3-}" sh -c "$2"
+  cmp -s in "$original" || fail "$2: changed its input"
 }
 
 # Tries every output with a shell line that reads `in`, and has %s where the output goes.
@@ -141,5 +135,3 @@ for command in encode decode; do
   check_outputs "$bpe $command %s -m link < ids"
   check_outputs "$bpe $command ids %s -m /dev/stdin < in"
 done
-
-test "$failures" = 0

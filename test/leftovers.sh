@@ -2,14 +2,13 @@
 # Kills real saves, and gives what they leave to each command in every way that a shell can. A run
 # that saves to the same place has to be refused and change nothing. Any other has to read it.
 set -eu
+. "$(dirname "$0")/helpers.sh"
 export LC_ALL=C
 
 printf 'low low lower' | "$PROGRAM" train --vocab-size 259 -o merges 2> err
 printf '257\n258\n' > ids  # This is a text too.
 ln -s /dev/stdout to_stdout
 mkfifo pipe4 pipe5 pipe6
-
-failures=0
 
 # Lists every name in work/, with its identity and its size.
 names() { ls -AliR work | grep -v '^total\|^d'; }
@@ -40,30 +39,24 @@ interrupt() {
   ln -sf "$leftover" leftover
 }
 
-fail() {
-  printf '%.120s: %s\n' "$1" "$2"
-  failures=$((failures + 1))
-}
-
-# Runs a shell line that reads the leftover, which starts as a copy of the first argument.
+# Runs a shell line that reads $leftover, which starts as a copy of the first argument, and saves
+# to $out.
 check_line() {
   for out in "$same" ./"$same" "$PWD/$same"; do
     cp "$1" "$leftover"
     names > before
-    code=0
-    sh -c "$2" > printed 2> err || code=$?
-    [ "$code" = 2 ] && grep -q 'unfinished save' err || fail "$2, to $out" "exited with $code"
-    names | cmp -s - before && cmp -s "$1" "$leftover" || fail "$2, to $out" "changed a file"
+    expect_exit 2 'unfinished save' env out="$out" sh -c "$2"
+    names | cmp -s - before && cmp -s "$1" "$leftover" || fail "$2, to $out: changed a file"
   done
 
   # It gives the same as a copy of it does.
   cp "$1" "$leftover"
-  (leftover=$1 out=expected; sh -c "$2" 2> err)
+  leftover=$1 out=expected sh -c "$2" 2> err
   for out in work/other/out work/ou work/out2 work/out.txt work/folder/ou /dev/stdout to_stdout; do
-    sh -c "$2" > printed 2> err || fail "$2, to $out" "was refused"
+    expect_exit 0 '' env out="$out" sh -c "$2"
     case $out in *stdout) out=printed; esac
-    ! grep -q denied err || fail "$2, to $out" "$(cat err)"
-    cmp -s "$out" expected && cmp -s "$1" "$leftover" || fail "$2, to $out" "didn't read it"
+    ! grep -q denied err || fail "$2, to $out: $(cat err)"
+    cmp -s "$out" expected && cmp -s "$1" "$leftover" || fail "$2, to $out: didn't read it"
   done
 }
 
@@ -94,10 +87,10 @@ check() {
 # A save removes a leftover that isn't an input.
 check_removed() {
   "$PROGRAM" decode ids -m merges -o "work/$1"
-  [ ! -e "$leftover" ] || fail "$1" "the leftover is still there"
+  [ ! -e "$leftover" ] || fail "$1: the leftover is still there"
 }
 
-export leftover out
+export leftover
 
 # The output may be new or not, and may be reached by a link, even one that leads to nothing yet.
 interrupt out 1
@@ -120,5 +113,3 @@ for name in "$(printf 'Long.%.0s' $(seq 51))" "$(printf '\377😀%.0s' $(seq 51)
   check "$name"
   check_removed "$name"
 done
-
-test "$failures" = 0

@@ -1,6 +1,7 @@
 #!/bin/sh
 # Runs the built program on inputs of many blocks, on very long words and on large vocabularies.
 set -eu
+. "$(dirname "$0")/helpers.sh"
 
 # Encodes a file, and decodes it through a pipe. Any further arguments are options for encode.
 round_trip() {
@@ -34,10 +35,7 @@ cmp ids cached
 
 # One more token no longer fits in 16 bits.
 "$PROGRAM" train corpus --vocab-size 65537 -o wide
-code=0
-"$PROGRAM" encode corpus -m wide -f u16 > ids 2> err || code=$?
-test "$code" = 2
-grep -q '65537 tokens are too many for --format u16' err
+expect_exit 2 '65537 tokens are too many for --format u16' "$PROGRAM" encode corpus -m wide -f u16
 round_trip corpus wide u32
 
 # A corpus that's given as the merges is refused without being read to its end.

@@ -2,6 +2,7 @@
 # Gives each kind of wrong file in place of the merges or the ids. It may be larger than memory, so
 # it has to be refused after no more than a few blocks have been read.
 set -eu
+. "$(dirname "$0")/helpers.sh"
 
 "$PROGRAM" train --vocab-size 256 -o merges < /dev/null 2> err
 echo 97 > ids
@@ -13,46 +14,30 @@ yes 12345 | head -c $size > text_ids
 yes 12345 | tr '\n' , | head -c $size > ids_with_commas
 yes | tr 'y\n' '\377\376' | head -c $size > binary
 
-failures=0
-
-for file in prose one_word text_ids ids_with_commas binary; do
-  for arguments in \
-    'encode ids -m /dev/stdin' 'decode ids -m /dev/stdin' \
-    'decode -m merges -f text' 'decode -m merges -f u16' 'decode -m merges -f u32'
-  do
-    # What the program doesn't read is left in the pipe.
-    cat "$file" | {
-      code=0
-      "$PROGRAM" $arguments > out 2> err || code=$?
-      echo "$code $((size - $(wc -c)))" > outcome
-    }
-
-    read -r code taken < outcome
-    if [ "$code" != 1 ] || [ "$taken" -gt 300000 ]; then
-      echo "$arguments < $file: exited with $code after reading $taken bytes"
-      failures=$((failures + 1))
-    fi
-  done
-done
-
-# Gives a command a good start and then a wrong file. It has to print the message, and may read only
-# 3 MB of what's wrong.
-check_after() {
-  start=$1 wrong=$2 message=$3
-  shift 3
+# check_refused MAX_BYTES START WRONG MESSAGE ARGUMENTS...
+# Gives a command the file START and then the file WRONG. It has to exit with 1 and the message,
+# and may read only MAX_BYTES of what's wrong.
+check_refused() {
+  max_bytes=$1 start=$2 wrong=$3 message=$4
+  shift 4
   cat "$start" "$wrong" | {
-    code=0
-    "$PROGRAM" "$@" > out 2> err || code=$?
-    echo "$code $((size - $(wc -c)))" > outcome
-  }
+    expect_exit 1 "$message" "$PROGRAM" "$@"
 
-  read -r code taken < outcome
-  if [ "$code" != 1 ] || [ "$taken" -gt 3000000 ] || ! grep -q "$message" err; then
-    echo "$* < $(tail -c 30 "$start"), $wrong: exited with $code after $taken bytes: $(cat err)"
-    failures=$((failures + 1))
-  fi
+    # What the program doesn't read is left in the pipe.
+    taken=$((size - $(wc -c)))
+    [ "$taken" -le "$max_bytes" ] || fail "$*: read $taken bytes of what's wrong"
+  } || fail "That was given $wrong, after: $(tail -c 30 "$start")"
 }
 
+check_at_once() { check_refused 300000 /dev/null "$@"; }
+check_after() { check_refused 3000000 "$@"; }
+
+for file in prose one_word text_ids ids_with_commas binary; do
+  for command in encode decode; do check_at_once "$file" '' "$command" ids -m /dev/stdin; done
+  for format in text u16 u32; do check_at_once "$file" '' decode -m merges -f "$format"; done
+done
+
+# A file may start well, and then go wrong.
 yes 1 | tr -d '\n' | head -c $size > digits
 printf 'low low lower' | "$PROGRAM" train --vocab-size 259 -o low 2> err
 head -n 1 low > heading
@@ -109,5 +94,3 @@ for count in 0 1 100000; do
     check_after start "$kind" 'decimal numbers' decode -m merges
   done
 done
-
-test "$failures" = 0

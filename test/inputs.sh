@@ -76,6 +76,12 @@ done
 check_outputs "$bpe train --vocab-size 259 %s text in text"
 check_outputs "$bpe encode -m merges %s text in text"
 
+# The shell has emptied the last run's merges, so they can be among the inputs.
+cp text corpus.txt
+for turn in first second; do
+  check 0 "$bpe train *.txt --vocab-size 259 > merges.txt && cmp merges.txt merges"
+done
+
 # The earlier files' ids aren't written to a later one, even by an -o that isn't saved whole.
 yes low | head -c 1000000 > long
 check 2 "$bpe encode -m merges long in -o /dev/fd/3 3>> in"
@@ -92,13 +98,18 @@ printf '257\n258\n259\n259\n' > ended
 check 0 "printf 'low low' > short && $bpe encode -m with_end short other --end-with END > other &&
   cmp ended other"
 
+# Finds the name of the hidden file that a save to `new` writes, while one waits for its input.
+mkfifo pipe
+"$PROGRAM" encode pipe -m merges -o new 2> err &
+hidden_file=$({ ls -d .new.*~ >&3; } 3>&1 > pipe)
+wait $!
+
 # An input that's missing at the start is named, and nothing is written, whatever may come to have
-# its name or its descriptor during the run.
+# its name or its descriptor during the run. A development build keeps descriptors 3 and 4 for
+# itself, and so fails here. `stet test --thorough --scripts` makes a real one.
 ln -s new dangling
 closed='3<&- 4<&- 5<&- 6<&- 7<&- 8<&-'
-for missing in none new dangling .new.2138d5192571b731.saving~ /proc/self/fd/4 \
-  $(seq -f /dev/fd/%g 3 8)
-do
+for missing in none new dangling "$hidden_file" /proc/self/fd/4 $(seq -f /dev/fd/%g 3 8); do
   for line in \
     "train long $missing --vocab-size 259" "encode long $missing -m merges" \
     "decode $missing -m merges" "encode long -m $missing" "decode ids -m $missing"
@@ -106,13 +117,13 @@ do
     for out in '' '-o new' '-o in' '-o /dev/fd/9'; do
       rm -f new
       check 1 "$bpe $line $out $closed 9> ninth; code=\$?;
-        test ! -e new -a ! -s printed -a ! -s ninth || exit 9; exit \$code" "\"$missing\""
+        test ! -e new -a ! -s printed -a ! -s ninth || exit 9; exit \$code" \
+        "\"$missing\": no such file or folder"
     done
   done
 done
 
 # Pipes and descriptors that were passed are there.
-mkfifo pipe
 check 0 "$bpe encode in in in in -m merges -o saved && { cat in > pipe & } && cat in |
   $bpe encode pipe /dev/stdin /dev/fd/4 /dev/fd/5 -m /dev/fd/3 -o other 3< merges 4< in 5<< END &&
 $(cat ids)

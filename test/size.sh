@@ -38,11 +38,6 @@ cmp ids cached
 expect_exit 2 '65537 tokens are too many for --format u16' "$PROGRAM" encode corpus -m wide -f u16
 round_trip corpus wide u32
 
-# A corpus that's given as the merges is refused without being read to its end.
-cat corpus | { "$PROGRAM" encode merges -m /dev/stdin 2> err || true; wc -c > unread; }
-grep -q 'line 1 of the merges' err
-test "$(cat unread)" -gt 10000000
-
 # Bytes that aren't text.
 round_trip cached merges u16
 

@@ -33,7 +33,10 @@ check_at_once() { check_refused 300000 /dev/null "$@"; }
 check_after() { check_refused 3000000 "$@"; }
 
 for file in prose one_word text_ids ids_with_commas binary; do
-  for command in encode decode; do check_at_once "$file" '' "$command" ids -m /dev/stdin; done
+  for command in encode decode; do
+    check_at_once "$file" 'line 1 of the merges' "$command" ids -m /dev/stdin
+  done
+
   for format in text u16 u32; do check_at_once "$file" '' decode -m merges -f "$format"; done
 done
 

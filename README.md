@@ -109,7 +109,7 @@ Words are never cut, but `--max-token-bytes` keeps a long one from making huge t
 **Only tested:**
 - The cache's memory budget. test/memory.sh measures the built program's peak on short words, long words and words whose length keeps changing, and also checks that encoding and decoding don't hold the whole input, even if it's all special texts. It needs GNU time, and is skipped without it. Measured with budgets from 2M to 64M, the cache took at most three quarters of its budget.
 - Which words the cache keeps, against a plain list, the figures in the report, and the wording of messages.
-- How long it takes to find special texts. test/many_specials.sh tries up to 300,000 special tokens.
+- How long it takes to find special texts. test/specials.sh tries up to 300,000 special tokens.
 - Ids that aren't numbers, have over 20 digits or aren't in the vocabulary are refused, and so is part of a u16 or u32. A wrong file of merges or ids is refused within a few megabytes of where it goes wrong, unless that's in a special token's line. test/wrong_file.sh spoils merges at every byte. Merges with CR LF line endings, and ids with any whitespace between them, are accepted.
 - `-o` leaves the old file or the whole new one after any failure or crash, and doesn't replace an input that's named or redirected. test/documents.sh gives it 5,000 files and then one that can't be read, or is the output.
 - Nothing is printed into such an input, unless it's empty, and then `encode` doesn't read its own ids back. test/inputs.sh tries each kind of input with each kind of output, and checks that a missing one stops a run before it writes.

@@ -1,5 +1,5 @@
 #!/bin/sh
-# Runs the built program on thousands of documents, and on large files of special texts.
+# Runs the built program on thousands of documents, with a special token after each.
 set -eu
 . "$(dirname "$0")/helpers.sh"
 
@@ -41,21 +41,3 @@ for last in 'missing 1' 'docs 1' 'ids 2'; do
   expect_exit "${last#* }" '' "$PROGRAM" encode docs/* "${last% *}" -m merges -o ids
   cmp ids saved
 done
-
-# A special text is the argument's exact bytes, even if they aren't UTF-8.
-odd=$(printf '\377"\\')
-"$PROGRAM" train --vocab-size 257 --special "$odd" -o odd < /dev/null
-grep -qxF '256 special "\xff\"\\"' odd
-test "$(printf 'a%s' "$odd" | "$PROGRAM" encode -m odd --end-with "$odd" | tr '\n' ,)" = 97,256,256,
-
-# A special text that overlaps itself is counted from the start of the file, in any block.
-"$PROGRAM" train --vocab-size 258 --special aaa --special aaaaaaa -o runs < /dev/null
-head -c 7000004 /dev/zero | tr '\0' a | "$PROGRAM" encode -m runs | uniq -c > counts
-test "$(echo $(cat counts))" = '1000000 257 1 256 1 97'
-
-# Special tokens count toward the limit for u16.
-"$PROGRAM" train --vocab-size 65536 $(seq -f '--special=%g' 65280) -o full < /dev/null
-test "$(printf 65280 | "$PROGRAM" encode -m full -f u16 | od -An -tx1 | tr -d ' ')" = ffff
-"$PROGRAM" train --vocab-size 65537 $(seq -f '--special=%g' 65281) -o wide < /dev/null
-expect_exit 2 '65537 tokens are too many for --format u16' \
-  "$PROGRAM" encode -m wide -f u16 < /dev/null

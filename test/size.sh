@@ -33,9 +33,17 @@ cmp ids cached
 round_trip corpus merges u16 --cache-entries 100
 cmp ids cached
 
-# One more token no longer fits in 16 bits.
+# The 65,536th token is the last that fits in 16 bits, whether they're learned or special.
+"$PROGRAM" train --vocab-size 65536 $(seq -f '--special=%g' 65280) -o full < /dev/null
+test "$(printf 65280 | "$PROGRAM" encode -m full -f u16 | od -An -tx1 | tr -d ' ')" = ffff
+
 "$PROGRAM" train corpus --vocab-size 65537 -o wide
-expect_exit 2 '65537 tokens are too many for --format u16' "$PROGRAM" encode corpus -m wide -f u16
+"$PROGRAM" train --vocab-size 65537 $(seq -f '--special=%g' 65281) -o wide_specials < /dev/null
+for too_many in wide wide_specials; do
+  expect_exit 2 '65537 tokens are too many for --format u16' \
+    "$PROGRAM" encode corpus -m "$too_many" -f u16
+done
+
 round_trip corpus wide u32
 
 # Bytes that aren't text.

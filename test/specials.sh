@@ -1,8 +1,20 @@
 #!/bin/sh
-# Runs the built program on a million special texts, with tens of thousands of special tokens.
+# Runs the built program on awkward special texts, on a million of them, and with hundreds of
+# thousands of special tokens.
 set -eu
 
-# Each run takes about a second, and would take minutes if it tried the tokens in turn.
+# A special text is the argument's exact bytes, even if they aren't UTF-8.
+odd=$(printf '\377"\\')
+"$PROGRAM" train --vocab-size 257 --special "$odd" -o odd < /dev/null
+grep -qxF '256 special "\xff\"\\"' odd
+test "$(printf 'a%s' "$odd" | "$PROGRAM" encode -m odd --end-with "$odd" | tr '\n' ,)" = 97,256,256,
+
+# A special text that overlaps itself is counted from the start of the file, in any block.
+"$PROGRAM" train --vocab-size 258 --special aaa --special aaaaaaa -o runs < /dev/null
+head -c 7000004 /dev/zero | tr '\0' a | "$PROGRAM" encode -m runs | uniq -c > counts
+test "$(echo $(cat counts))" = '1000000 257 1 256 1 97'
+
+# Each run from here on takes about a second, and would take minutes if it tried the tokens in turn.
 bpe() { timeout 30 "$PROGRAM" "$@" || { echo "$1 failed or took too long" >&2; exit 1; }; }
 
 # A speech model has a special token for each code.

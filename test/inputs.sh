@@ -101,7 +101,7 @@ check 0 "printf 'low low' > short && $bpe encode -m with_end short other --end-w
 # Finds the name of the hidden file that a save to `new` writes, while one waits for its input.
 mkfifo pipe
 "$PROGRAM" encode pipe -m merges -o new 2> err &
-hidden_file=$({ ls -d .new.*~ >&3; } 3>&1 > pipe)
+hidden_file=$(exec 4> pipe; ls -d .new.*~)
 wait $!
 
 # An input that's missing at the start is named, and nothing is written, whatever may come to have

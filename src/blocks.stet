@@ -2,6 +2,7 @@
 import io
 import system
 import ./id_format { Format }
+import ./special_rule
 import ./specials { Specials }
 
 const block_size = 1 << 16
@@ -12,7 +13,7 @@ pub type Unit = piece(read Specials) | id(Format)
 
 pub spec fn Unit.can_cut(self, bytes: [u8], at: Int) -> Bool {
   match self {
-    :piece(sought) => specials.can_cut(sought.texts, bytes, at)
+    :piece(sought) => special_rule.can_cut(sought.texts, bytes, at)
     :id(format) => format.can_cut(bytes, at)
   }
 }

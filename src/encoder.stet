@@ -1,6 +1,7 @@
 // Tokenizes text a word or a special text at a time, and keeps the ids of recent words.
 import ./merging { tokenized }
-import ./specials { Piece, Specials, pieces_of, plain_pieces }
+import ./special_rule { Piece, pieces_of, word_pieces }
+import ./specials { Specials }
 import ./vocabulary { Id, Pair, Vocabulary, byte_tokens, spelled }
 import ./word_cache { Budget, WordCache }
 import ./words
@@ -54,10 +55,10 @@ pub proof fn nothing_is_lost(vocabulary: Vocabulary, sought: [List<u8>], text: [
   claim every id in encoded(vocabulary.merges, sought, text) { id < vocabulary.size() }
   decreases text.size
 
-  start = specials.next_start(sought, text, 0)
+  start = special_rule.next_start(sought, text, 0)
   encoded_in_steps(vocabulary.merges, sought, text)
   no_word_is_lost(vocabulary, text[..start])
-  if specials.longest_at(sought, text, start) is some(index) {
+  if special_rule.longest_at(sought, text, start) is some(index) {
     nothing_is_lost(vocabulary, sought, text[start + sought[index].size..])
   }
 }

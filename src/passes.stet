@@ -6,7 +6,8 @@ import io
 import ./blocks { Blocks, is_unread }
 import ./encoder { Encoder, encoded }
 import ./id_format { Format }
-import ./specials { Specials, pieces_of, words_between }
+import ./special_rule { pieces_of, words_between }
+import ./specials { Specials }
 import ./vocabulary { Id, Vocabulary, spelled }
 import ./word_counts { Corpus }
 
@@ -43,7 +44,7 @@ fn next_pieces(edit blocks: Blocks, sought: Specials) -> List<u8> {
         == pieces_of(sought.texts, text) + pieces_of(sought.texts, contents[end..])
     }
   } by {
-    specials.cutting_keeps_pieces(sought.texts, contents[start..], text.size)
+    special_rule.cutting_keeps_pieces(sought.texts, contents[start..], text.size)
   }
 
   text

@@ -1,5 +1,6 @@
 // The words to train on. Each different word is kept once, with the number of times that it occurs.
-import ./specials { Specials, words_between }
+import ./special_rule { words_between }
+import ./specials { Specials }
 import ./training_rule { frequency, occurrences, trained }
 import ./vocabulary { Pair }
 import ./words { split, words_of }
@@ -42,7 +43,7 @@ pub fn Corpus.add(edit self, text: [u8], sought: Specials) {
     invariant @words + words_between(sought.texts, rest)
       == old @words + words_between(sought.texts, text)
 
-    proof specials.words_in_steps(sought.texts, rest)
+    proof special_rule.words_in_steps(sought.texts, rest)
     found = sought.find(rest) else break
     @add_words(rest[..found.start])
     rest = rest[found.end..]

@@ -2,13 +2,13 @@
 part of encoder
 
 proof fn words_are_pieces(merges: [Pair], text: [u8]) {
-  claim plain_pieces(text).flat_map(piece => ids_of(merges, piece)) == plainly_encoded(merges, text)
+  claim word_pieces(text).flat_map(piece => ids_of(merges, piece)) == plainly_encoded(merges, text)
 }
 
 proof fn encoded_in_steps(merges: [Pair], sought: [List<u8>], text: [u8]) {
-  spec start = specials.next_start(sought, text, 0)
+  spec start = special_rule.next_start(sought, text, 0)
   claim encoded(merges, sought, text)
-    == if specials.longest_at(sought, text, start) is some(index) {
+    == if special_rule.longest_at(sought, text, start) is some(index) {
       plainly_encoded(merges, text[..start])
         + [Id.wrap(byte_tokens + merges.size + index)]
         + encoded(merges, sought, text[start + sought[index].size..])

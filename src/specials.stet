@@ -7,14 +7,22 @@ import ./words
 
 part proofs/specials
 
+// Three indexes of `texts` keep the search quick. At each place in the input it uses them in turn,
+// and each one is there for a case that the others are slow at:
+// 1. `could_start` rules out most places with one lookup. Without it, tokens such as "<|1|>" would
+//    be tried at every "<p>" in a page of HTML.
+// 2. `starting_with` gives the texts that start with that byte. A few of them are tried one by one,
+//    which for three is about twice as quick as the tree.
+// 3. `tree` is used if there are more than `max_tried`, since its time hardly depends on how many
+//    there are. It also finds a whole text, for `index_of`.
 pub type Specials {
   pub readonly texts: List<List<u8>>,
   max_size: Size = 0,
-  tree: PrefixTree,
+  // For each two bytes, whether a text could start with them.
+  could_start: List<Bool>,
   // For each byte, the indexes of the texts that start with it.
   starting_with: List<List<Size>>,
-  // For each two bytes, whether a text could start there. So "<|1|>" isn't tried at "<p>".
-  could_start: List<Bool>,
+  tree: PrefixTree,
 }
   // None is empty or repeated.
   claim every text in @texts { text.size > 0 }
@@ -47,10 +55,19 @@ pub fn Specials.new() -> Specials {
 
   Specials {
     texts: [],
-    tree: PrefixTree.new(),
-    starting_with: List.filled(256, List<Size>()),
     could_start: List.filled(256 * 256, false),
+    starting_with: List.filled(256, List<Size>()),
+    tree: PrefixTree.new(),
   }
+}
+
+// Returns where this is in `texts`, if it's one of them.
+pub fn Specials.index_of(self, text: [u8]) -> Size? {
+  claim (result is not none) == @texts.has(text)
+  claim if result is some(index) { index < @texts.size and @texts[index] == text }
+
+  index = try @tree.longest_start(text)
+  if @texts[index].size == text.size { index } else { none }
 }
 
 pub fn Specials.add(edit self, text: [u8]) {
@@ -58,9 +75,7 @@ pub fn Specials.add(edit self, text: [u8]) {
   claim @texts == if succeeds { old @texts + [text] } else { old @texts }
 
   if text.is_empty() { fail SpecialError.empty }
-  if @tree.longest_start(text) is some(index) and @texts[index].size == text.size {
-    fail SpecialError.repeated
-  }
+  if @index_of(text) is not none { fail SpecialError.repeated }
 
   row = 256 * Int(text[0])
   if text.size == 1 {

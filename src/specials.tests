@@ -7,6 +7,12 @@ test "an empty or repeated text is refused" {
   expect specials.texts.size == 2
 }
 
+test "only a whole special text has an index" {
+  specials = specials_of(["<s>", "<s>\n"])
+  expect specials.index_of("<s>") == 0 and specials.index_of("<s>\n") == 1
+  expect specials.index_of(each("", "<s", "<s>x", "<s>\n\n")) is none
+}
+
 test "the text that starts first wins, and then the longest" {
   specials = specials_of(["ab", "abc", "bcde"])
   expect specials.find("xabcde") == Found { index: 1, start: 1, end: 4 }

@@ -117,7 +117,7 @@ pub fn Vocabulary.special_id(self, text: [u8]) -> Id? {
   claim (result is not none) == @specials.texts.has(text)
   claim if result is some(id) { @first_special() <= id < @size() and @spellings[id] == text }
 
-  index = try @specials.texts.find_where(special => special == text)
+  index = try @specials.index_of(text)
   Id(@first_special() + index)
 }
 

@@ -17,8 +17,27 @@ const merges = """
 
 const merges_with_end = merges.replace("259 tokens", "260 tokens") + "259 special \"<|end|>\"\n"
 
-const no_pairs = "stopped early: the corpus has no more pairs to merge"
-const too_long = "stopped early: every pair that's left would make a token of more than"
+const french_merges = """
+  bpe vocabulary of 261 tokens
+  256 97 102 "af"
+  257 256 195 "af\\xc3"
+  258 257 169 "afé"
+  259 99 258 "café"
+  260 32 259 " café"
+
+  """
+
+// The merges that make a token of 2 a's, then one of 4, and so on.
+fn doubling_merges(count: Int) -> Text {
+  var text = "bpe vocabulary of {256 + count} tokens\n", half = 97, spelling = "a"
+  for id in 256..256 + count {
+    spelling = spelling.repeat(2)
+    text.add("{id} {half} {half} \"{spelling}\"\n")
+    half = id
+  }
+
+  text
+}
 
 // Runs a test's commands on a machine that starts with these files.
 fn with_tool(scene: fn()) {
@@ -31,6 +50,11 @@ fn with_tool(scene: fn()) {
   ]
   scenarios.run(main, autostart: false, files: files, scene)
 }
+
+// ---- train
+
+const no_pairs = "stopped early: the corpus has no more pairs to merge"
+const too_long = "stopped early: every pair that's left would make a token of more than"
 
 test "train prints or saves the merges" with scenarios {
   with_tool(() => {
@@ -62,18 +86,6 @@ test "train breaks a tie by the left tokens' bytes, and then the right tokens'" 
       stderr: "vocabulary: 259 tokens, from 3 merges\n",
     }
   })
-}
-
-// The merges that make a token of 2 a's, then one of 4, and so on.
-fn doubling_merges(count: Int) -> Text {
-  var text = "bpe vocabulary of {256 + count} tokens\n", half = 97, spelling = "a"
-  for id in 256..256 + count {
-    spelling = spelling.repeat(2)
-    text.add("{id} {half} {half} \"{spelling}\"\n")
-    half = id
-  }
-
-  text
 }
 
 test "train learns no token of more than 256 bytes by default" with scenarios {
@@ -164,116 +176,7 @@ test "special tokens can take all the room, and can look like options" with scen
   })
 }
 
-test "a special token that's empty, is repeated or has no room is a wrong command line"
-    with scenarios {
-  (options, message) = each(
-    ("300 --special ''", "--special: a special token can't be empty"),
-    ("300 --special a --special b --special a", "--special: a special token is repeated"),
-    ("256 --special a", "--vocab-size must be at least 257"),
-    ("257 --special a --special b", "--vocab-size must be at least 258"),
-  )
-
-  with_tool(() => {
-    run = run_command("train corpus -o old --vocab-size {options}")
-    expect run.exit_code == 2 and run.stderr.contains(message)
-    expect read_file("old") == "old\n"
-  })
-}
-
-test "merges that were saved with a longer token still give the same ids" with scenarios {
-  with_tool(() => {
-    write_file("merges", doubling_merges(9))
-    run = run_command("encode -m merges", input: "a".repeat(513))
-    expect run.exit_code == 0 and run.stdout == "264\n97\n"
-    expect run_command("decode -m merges", input: "264\n97")
-      == CommandResult { stdout: "a".repeat(513) }
-  })
-}
-
-const french_merges = """
-  bpe vocabulary of 261 tokens
-  256 97 102 "af"
-  257 256 195 "af\\xc3"
-  258 257 169 "afé"
-  259 99 258 "café"
-  260 32 259 " café"
-
-  """
-
-test "train writes whole characters as themselves, unless they can't be seen" with scenarios {
-  with_tool(() => {
-    expect run_command("train --vocab-size 261", input: "café café")
-      == CommandResult { stdout: french_merges, stderr: "vocabulary: 261 tokens, from 5 merges\n" }
-
-    japanese = run_command("train --vocab-size 264", input: "京京京 東京")
-    expect japanese.exit_code == 0 and japanese.stdout == """
-      bpe vocabulary of 264 tokens
-      256 186 172 "\\xba\\xac"
-      257 228 256 "京"
-      258 257 257 "京京"
-      259 32 230 " \\xe6"
-      260 259 157 " \\xe6\\x9d"
-      261 260 177 " 東"
-      262 261 257 " 東京"
-      263 258 257 "京京京"
-
-      """
-
-    marks = run_command("train --vocab-size 261", input: "\u{a0}\n¡\n😀")
-    expect marks.exit_code == 0 and marks.stdout == """
-      bpe vocabulary of 261 tokens
-      256 152 128 "\\x98\\x80"
-      257 159 256 "\\x9f\\x98\\x80"
-      258 194 160 "\\xc2\\xa0"
-      259 194 161 "¡"
-      260 240 257 "😀"
-
-      """
-  })
-}
-
-test "special tokens show their characters too, and decode reads them" with scenarios {
-  texts = ["<｜終｜>", "é\"\u{2028}\t‰", "\u{feff}\u{200b}\u{2010}\u{fffd}"]
-  saved = """
-    bpe vocabulary of 259 tokens
-    256 special "<｜終｜>"
-    257 special "é\\"\\xe2\\x80\\xa8\\t‰"
-    258 special "\\xef\\xbb\\xbf\\xe2\\x80\\x8b\u{2010}\u{fffd}"
-
-    """
-
-  with_tool(() => {
-    options = texts.map(text => "--special '{text}'").join(" ")
-    expect run_command("train --vocab-size 259 {options}") == CommandResult {
-      stdout: saved,
-      stderr: "vocabulary: 259 tokens, from 0 merges and 3 special tokens\n",
-    }
-
-    write_file("merges", saved)
-    expect run_command("decode -m merges", input: "97 256 257 258")
-      == CommandResult { stdout: "a" + texts.join("") }
-  })
-}
-
-test "merges give the same ids whether their characters are shown or, as before, escaped"
-    with scenarios {
-  saved = each(french_merges, french_merges.replace("é", `\xc3\xa9`))
-  with_tool(() => {
-    write_file("merges", saved)
-    run = run_command("encode -m merges", input: "café é cafés")
-    expect run.exit_code == 0 and run.stdout == "259\n32\n195\n169\n260\n115\n"
-  })
-}
-
-test "a line that shows another character than its token has is refused" with scenarios {
-  with_tool(() => {
-    write_file("merges", "bpe vocabulary of 257 tokens\n256 195 169 \"è\"\n")
-    expect run_command("encode -m merges", input: "é") == CommandResult {
-      exit_code: 1,
-      stderr: "bpe: line 2 of the merges: the id or the bytes don't match the merge\n",
-    }
-  })
-}
+// ---- encode
 
 test "encode prints the ids, and reports the hit rate and the compression" with scenarios {
   with_tool(() => {
@@ -289,6 +192,13 @@ test "encode prints the ids, and reports the hit rate and the compression" with 
   })
 }
 
+test "encode prints u16 ids with nothing around them" with scenarios {
+  with_tool(() => {
+    run = run_command("encode -m merges --format u16", input: "low lower")
+    expect run.exit_code == 0 and run.stdout.bytes == [1, 1, 2, 1, 'e', 0, 'r', 0]
+  })
+}
+
 test "encode applies the lowest rank first, and the leftmost pair among equals" with scenarios {
   with_tool(() => {
     write_file(
@@ -301,10 +211,27 @@ test "encode applies the lowest rank first, and the leftmost pair among equals" 
   })
 }
 
-test "encode prints u16 ids with nothing around them" with scenarios {
+test "the cache's options change the hit rate and not the ids" with scenarios {
+  (option, hit_rate) = each(
+    ("--cache-entries 2", "50.0%"),
+    ("--cache-entries 1", "0.0%"),
+    ("--cache-memory 1K", "50.0%"),
+    ("--cache-memory 250", "0.0%"),
+    ("--cache-memory 0", "0.0%"),
+  )
+
   with_tool(() => {
-    run = run_command("encode -m merges --format u16", input: "low lower")
-    expect run.exit_code == 0 and run.stdout.bytes == [1, 1, 2, 1, 'e', 0, 'r', 0]
+    run = run_command("encode -m merges {option}", input: "low,low,")
+    expect run.stdout == "257\n44\n257\n44\n"
+    expect run.stderr.starts_with("cache hit rate: {hit_rate}")
+  })
+}
+
+test "a full cache drops the word that was used longest ago" with scenarios {
+  with_tool(() => {
+    run = run_command("encode -m merges --cache-entries 2", input: " low a low b a")
+    expect run.exit_code == 0 and run.stdout == "258\n32\n97\n258\n32\n98\n32\n97\n"
+    expect run.stderr.contains("20.0% (1 of 5 words)")
   })
 }
 
@@ -407,44 +334,34 @@ test "--end-with adds its id with --plain too" with scenarios {
   })
 }
 
-test "--end-with has to be a special token of the merges, or nothing is written" with scenarios {
-  options = each(
-    "-m special --end-with low",
-    "-m special --end-with '<|end'",
-    "-m special --end-with ''",
-    "-m merges --end-with '<|end|>'",
-  )
+// ---- decode
 
+test "a vertical tab separates ids, like other whitespace" with scenarios {
   with_tool(() => {
-    run = run_command("encode {options} {each("", "-o old")}", input: "low")
-    expect run.exit_code == 2 and run.stdout == "" and run.stderr.contains("--end-with")
-    expect read_file("old") == "old\n"
+    expect run_command("decode -m merges", input: "97\u{b}98") == CommandResult { stdout: "ab" }
+    mixed = "\u{b}00000000000000000097\u{b}98\u{c}99\r\n100\t \u{b}258\u{b}"
+    expect run_command("decode -m merges", input: mixed) == CommandResult { stdout: "abcd low" }
   })
 }
 
-test "the cache's options change the hit rate and not the ids" with scenarios {
-  (option, hit_rate) = each(
-    ("--cache-entries 2", "50.0%"),
-    ("--cache-entries 1", "0.0%"),
-    ("--cache-memory 1K", "50.0%"),
-    ("--cache-memory 250", "0.0%"),
-    ("--cache-memory 0", "0.0%"),
-  )
-
+test "decode gives a special token's text" with scenarios {
   with_tool(() => {
-    run = run_command("encode -m merges {option}", input: "low,low,")
-    expect run.stdout == "257\n44\n257\n44\n"
-    expect run.stderr.starts_with("cache hit rate: {hit_rate}")
+    expect run_command("decode -m special", input: "257 259 258 259")
+      == CommandResult { stdout: "low<|end|> low<|end|>" }
   })
 }
 
-test "a full cache drops the word that was used longest ago" with scenarios {
+test "--skip-special leaves out special ids, and nothing else" with scenarios {
   with_tool(() => {
-    run = run_command("encode -m merges --cache-entries 2", input: " low a low b a")
-    expect run.exit_code == 0 and run.stdout == "258\n32\n97\n258\n32\n98\n32\n97\n"
-    expect run.stderr.contains("20.0% (1 of 5 words)")
+    command = "decode -m special --skip-special"
+    expect run_command(command, input: "257 259 60 124 101 110 100 124 62 258 259")
+      == CommandResult { stdout: "low<|end|> low" }
+    expect run_command(command, input: "259 260")
+      == CommandResult { exit_code: 1, stderr: "bpe: the vocabulary has no token 260\n" }
   })
 }
+
+// ---- Round trips
 
 test "any bytes come back from their ids, in each format" (
   pieces: List<(List<Letter>, List<u8>)>,
@@ -481,43 +398,112 @@ test "any files come back from their ids, with just the end after each" (
   })
 }
 
-test "a vertical tab separates ids, like other whitespace" with scenarios {
+// ---- Saved merges
+
+test "train writes whole characters as themselves, unless they can't be seen" with scenarios {
   with_tool(() => {
-    expect run_command("decode -m merges", input: "97\u{b}98") == CommandResult { stdout: "ab" }
-    mixed = "\u{b}00000000000000000097\u{b}98\u{c}99\r\n100\t \u{b}258\u{b}"
-    expect run_command("decode -m merges", input: mixed) == CommandResult { stdout: "abcd low" }
+    expect run_command("train --vocab-size 261", input: "café café")
+      == CommandResult { stdout: french_merges, stderr: "vocabulary: 261 tokens, from 5 merges\n" }
+
+    japanese = run_command("train --vocab-size 264", input: "京京京 東京")
+    expect japanese.exit_code == 0 and japanese.stdout == """
+      bpe vocabulary of 264 tokens
+      256 186 172 "\\xba\\xac"
+      257 228 256 "京"
+      258 257 257 "京京"
+      259 32 230 " \\xe6"
+      260 259 157 " \\xe6\\x9d"
+      261 260 177 " 東"
+      262 261 257 " 東京"
+      263 258 257 "京京京"
+
+      """
+
+    marks = run_command("train --vocab-size 261", input: "\u{a0}\n¡\n😀")
+    expect marks.exit_code == 0 and marks.stdout == """
+      bpe vocabulary of 261 tokens
+      256 152 128 "\\x98\\x80"
+      257 159 256 "\\x9f\\x98\\x80"
+      258 194 160 "\\xc2\\xa0"
+      259 194 161 "¡"
+      260 240 257 "😀"
+
+      """
   })
 }
 
-test "decode gives a special token's text" with scenarios {
+test "special tokens show their characters too, and decode reads them" with scenarios {
+  texts = ["<｜終｜>", "é\"\u{2028}\t‰", "\u{feff}\u{200b}\u{2010}\u{fffd}"]
+  saved = """
+    bpe vocabulary of 259 tokens
+    256 special "<｜終｜>"
+    257 special "é\\"\\xe2\\x80\\xa8\\t‰"
+    258 special "\\xef\\xbb\\xbf\\xe2\\x80\\x8b\u{2010}\u{fffd}"
+
+    """
+
   with_tool(() => {
-    expect run_command("decode -m special", input: "257 259 258 259")
-      == CommandResult { stdout: "low<|end|> low<|end|>" }
+    options = texts.map(text => "--special '{text}'").join(" ")
+    expect run_command("train --vocab-size 259 {options}") == CommandResult {
+      stdout: saved,
+      stderr: "vocabulary: 259 tokens, from 0 merges and 3 special tokens\n",
+    }
+
+    write_file("merges", saved)
+    expect run_command("decode -m merges", input: "97 256 257 258")
+      == CommandResult { stdout: "a" + texts.join("") }
   })
 }
 
-test "--skip-special leaves out special ids, and nothing else" with scenarios {
+test "merges give the same ids whether their characters are shown or, as before, escaped"
+    with scenarios {
+  saved = each(french_merges, french_merges.replace("é", `\xc3\xa9`))
   with_tool(() => {
-    command = "decode -m special --skip-special"
-    expect run_command(command, input: "257 259 60 124 101 110 100 124 62 258 259")
-      == CommandResult { stdout: "low<|end|> low" }
-    expect run_command(command, input: "259 260")
-      == CommandResult { exit_code: 1, stderr: "bpe: the vocabulary has no token 260\n" }
+    write_file("merges", saved)
+    run = run_command("encode -m merges", input: "café é cafés")
+    expect run.exit_code == 0 and run.stdout == "259\n32\n195\n169\n260\n115\n"
   })
 }
 
-test "decode refuses damaged ids, and leaves the old output alone" with scenarios {
-  (format, input, message) = each(
-    ("text", "257 259", "the vocabulary has no token 259"),
-    ("text", "257 low", "expected ids as decimal numbers; is --format right?"),
-    ("text", "000000000000000000097\n", "expected ids as decimal numbers; is --format right?"),
-    ("u16", "a\0b", "the input ends partway through an id; is --format right?"),
-  )
-
+test "merges that were saved with a longer token still give the same ids" with scenarios {
   with_tool(() => {
-    expect run_command("decode -m merges -f {format} -o old", input: input)
-      == CommandResult { exit_code: 1, stderr: "bpe: {message}\n" }
-    expect read_file("old") == "old\n"
+    write_file("merges", doubling_merges(9))
+    run = run_command("encode -m merges", input: "a".repeat(513))
+    expect run.exit_code == 0 and run.stdout == "264\n97\n"
+    expect run_command("decode -m merges", input: "264\n97")
+      == CommandResult { stdout: "a".repeat(513) }
+  })
+}
+
+test "merges that an editor has saved with a byte-order mark and CR LF are accepted"
+    with scenarios {
+  with_tool(() => {
+    write_file("merges", "\u{feff}" + merges.replace("\n", "\r\n"))
+    expect run_command("decode ids -m merges") == CommandResult { stdout: "low low" }
+  })
+}
+
+test "so are such merges with both styles of line, and no last newline" with scenarios {
+  with_tool(() => {
+    write_file(
+      "merges",
+      "\u{feff}bpe vocabulary of 258 tokens\r\n256 195 169 \"\\xc3\\xa9\"\r\n257 256 256 \"éé\"",
+    )
+    ids = "\u{1}\u{1}\0\0" + "!\0\0\0" + "\0\u{1}\0\0"
+    expect run_command("decode -m merges --format u32", input: ids)
+      == CommandResult { stdout: "éé!é" }
+  })
+}
+
+// ---- Damaged merges and ids, which exit with 1
+
+test "a line that shows another character than its token has is refused" with scenarios {
+  with_tool(() => {
+    write_file("merges", "bpe vocabulary of 257 tokens\n256 195 169 \"è\"\n")
+    expect run_command("encode -m merges", input: "é") == CommandResult {
+      exit_code: 1,
+      stderr: "bpe: line 2 of the merges: the id or the bytes don't match the merge\n",
+    }
   })
 }
 
@@ -551,71 +537,22 @@ test "merges that are followed by text are refused at its first line" with scena
   })
 }
 
-test "merges that an editor has saved with a byte-order mark and CR LF are accepted"
-    with scenarios {
-  with_tool(() => {
-    write_file("merges", "\u{feff}" + merges.replace("\n", "\r\n"))
-    expect run_command("decode ids -m merges") == CommandResult { stdout: "low low" }
-  })
-}
+test "decode refuses damaged ids, and leaves the old output alone" with scenarios {
+  (format, input, message) = each(
+    ("text", "257 259", "the vocabulary has no token 259"),
+    ("text", "257 low", "expected ids as decimal numbers; is --format right?"),
+    ("text", "000000000000000000097\n", "expected ids as decimal numbers; is --format right?"),
+    ("u16", "a\0b", "the input ends partway through an id; is --format right?"),
+  )
 
-test "so are such merges with both styles of line, and no last newline" with scenarios {
   with_tool(() => {
-    write_file(
-      "merges",
-      "\u{feff}bpe vocabulary of 258 tokens\r\n256 195 169 \"\\xc3\\xa9\"\r\n257 256 256 \"éé\"",
-    )
-    ids = "\u{1}\u{1}\0\0" + "!\0\0\0" + "\0\u{1}\0\0"
-    expect run_command("decode -m merges --format u32", input: ids)
-      == CommandResult { stdout: "éé!é" }
-  })
-}
-
-test "a missing input leaves the old output alone" with scenarios {
-  command = each("train --vocab-size 259", "encode -m merges")
-  with_tool(() => {
-    expect run_command("{command} corpus none -o old")
-      == CommandResult { exit_code: 1, stderr: "bpe: \"none\": no such file or folder\n" }
+    expect run_command("decode -m merges -f {format} -o old", input: input)
+      == CommandResult { exit_code: 1, stderr: "bpe: {message}\n" }
     expect read_file("old") == "old\n"
   })
 }
 
-test "a missing input is named before anything is printed" with scenarios {
-  with_tool(() => {
-    expect run_command("encode corpus missing -m merges")
-      == CommandResult { exit_code: 1, stderr: "bpe: \"missing\": no such file or folder\n" }
-  })
-}
-
-test "an output that's one of the inputs is refused, however it's spelled" with scenarios {
-  with_tool(() => {
-    write_file("a", "low")
-    write_file("b", "lower")
-    run = run_command("encode a b -m merges -o ./b")
-    expect run.exit_code == 2 and run.stdout == ""
-    expect run.stderr.contains("--out is one of the inputs") and read_file("b") == "lower"
-  })
-}
-
-const leftover = ".out.19f79b1921bbcfff.saving~"
-
-test "an unfinished save can be read, unless the output goes where it was going" with scenarios {
-  with_tool(() => {
-    write_file(leftover, "257\n258\n")
-    run = run_command("decode {leftover} -m merges -o out")
-    expect run.exit_code == 2 and run.stdout == "" and run.stderr.contains("unfinished save")
-    expect read_file("out") is none
-    expect run_command("decode {leftover} -m merges") == CommandResult { stdout: "low low" }
-  })
-}
-
-test "an unfinished save that's gone isn't read as this run's own" with scenarios {
-  with_tool(() => {
-    run = run_command("encode corpus {leftover} -m merges -o out")
-    expect run.exit_code == 1 and run.stderr.contains(leftover)
-    expect read_file("out") is none
-  })
-}
+// ---- Wrong command lines, which exit with 2
 
 test "a wrong command line exits with 2 and changes nothing" with scenarios {
   with_tool(() => {
@@ -649,6 +586,87 @@ test "--max-token-bytes has to be a whole number of 1 or more" with scenarios {
     expect run.exit_code == 2 and run.stdout == "" and run.stderr.contains("--max-token-bytes")
   })
 }
+
+test "a special token that's empty, is repeated or has no room is a wrong command line"
+    with scenarios {
+  (options, message) = each(
+    ("300 --special ''", "--special: a special token can't be empty"),
+    ("300 --special a --special b --special a", "--special: a special token is repeated"),
+    ("256 --special a", "--vocab-size must be at least 257"),
+    ("257 --special a --special b", "--vocab-size must be at least 258"),
+  )
+
+  with_tool(() => {
+    run = run_command("train corpus -o old --vocab-size {options}")
+    expect run.exit_code == 2 and run.stderr.contains(message)
+    expect read_file("old") == "old\n"
+  })
+}
+
+test "--end-with has to be a special token of the merges, or nothing is written" with scenarios {
+  options = each(
+    "-m special --end-with low",
+    "-m special --end-with '<|end'",
+    "-m special --end-with ''",
+    "-m merges --end-with '<|end|>'",
+  )
+
+  with_tool(() => {
+    run = run_command("encode {options} {each("", "-o old")}", input: "low")
+    expect run.exit_code == 2 and run.stdout == "" and run.stderr.contains("--end-with")
+    expect read_file("old") == "old\n"
+  })
+}
+
+// ---- Inputs that are missing, or that the output would spoil
+
+const leftover = ".out.19f79b1921bbcfff.saving~"
+
+test "a missing input leaves the old output alone" with scenarios {
+  command = each("train --vocab-size 259", "encode -m merges")
+  with_tool(() => {
+    expect run_command("{command} corpus none -o old")
+      == CommandResult { exit_code: 1, stderr: "bpe: \"none\": no such file or folder\n" }
+    expect read_file("old") == "old\n"
+  })
+}
+
+test "a missing input is named before anything is printed" with scenarios {
+  with_tool(() => {
+    expect run_command("encode corpus missing -m merges")
+      == CommandResult { exit_code: 1, stderr: "bpe: \"missing\": no such file or folder\n" }
+  })
+}
+
+test "an unfinished save that's gone isn't read as this run's own" with scenarios {
+  with_tool(() => {
+    run = run_command("encode corpus {leftover} -m merges -o out")
+    expect run.exit_code == 1 and run.stderr.contains(leftover)
+    expect read_file("out") is none
+  })
+}
+
+test "an output that's one of the inputs is refused, however it's spelled" with scenarios {
+  with_tool(() => {
+    write_file("a", "low")
+    write_file("b", "lower")
+    run = run_command("encode a b -m merges -o ./b")
+    expect run.exit_code == 2 and run.stdout == ""
+    expect run.stderr.contains("--out is one of the inputs") and read_file("b") == "lower"
+  })
+}
+
+test "an unfinished save can be read, unless the output goes where it was going" with scenarios {
+  with_tool(() => {
+    write_file(leftover, "257\n258\n")
+    run = run_command("decode {leftover} -m merges -o out")
+    expect run.exit_code == 2 and run.stdout == "" and run.stderr.contains("unfinished save")
+    expect read_file("out") is none
+    expect run_command("decode {leftover} -m merges") == CommandResult { stdout: "low low" }
+  })
+}
+
+// ---- Failing saves, and runs at the same time
 
 // Commands that write a file, or read one that another writes.
 table Run | arguments: Str {

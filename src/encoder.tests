@@ -79,7 +79,7 @@ fn slow_ids(vocabulary: Vocabulary, sought: [List<u8>], text: [u8]) -> List<Id> 
   ids
 }
 
-test "special ids are where a plain version puts them, unless the encoder is plain" (
+test "special ids are where the slow model puts them, and with --plain there are none" (
   picks: List<(u8, u8)>,
   special_picks: List<List<Letter>>,
   letters: List<Letter>,

@@ -44,7 +44,7 @@ fn with_tool(scene: fn()) {
   files: [(Str, [u8])] = [
     ("corpus", corpus),
     ("merges", merges),
-    ("special", merges_with_end),
+    ("merges_with_end", merges_with_end),
     ("ids", "257 258"),
     ("old", "old\n"),
   ]
@@ -72,8 +72,7 @@ test "train counts every file, joins no word across two, and says if it stops ea
     write_file("two", "cd")
     expect run_command("train one two two --vocab-size 300") == CommandResult {
       stdout: "bpe vocabulary of 258 tokens\n256 99 100 \"cd\"\n257 97 98 \"ab\"\n",
-      stderr: "vocabulary: 258 tokens, from 2 merges\n"
-        + "stopped early: the corpus has no more pairs to merge\n",
+      stderr: "vocabulary: 258 tokens, from 2 merges\n{no_pairs}\n",
     }
   })
 }
@@ -269,14 +268,14 @@ test "special texts that start with each other are told apart" with scenarios {
 test "special ids count as tokens but not as words, and the last line always counts them"
     with scenarios {
   with_tool(() => {
-    expect run_command("encode -m special", input: "<|end|><|end|>") == CommandResult {
+    expect run_command("encode -m merges_with_end", input: "<|end|><|end|>") == CommandResult {
       stdout: "259\n259\n",
       stderr: "cache hit rate: 0.0% (0 of 0 words)\n"
         + "compression: 7.00 bytes per token (14 bytes in 2 tokens)\n"
         + "special tokens: 2 found, 0 added\n",
     }
 
-    expect run_command("encode -m special")
+    expect run_command("encode -m merges_with_end")
       == CommandResult { stderr: "the input is empty\nspecial tokens: 0 found, 0 added\n" }
   })
 }
@@ -286,7 +285,7 @@ test "--plain gives the ids of the merges alone" with scenarios {
     input = "low <|end|>. low"
     alone = run_command("encode -m merges", input: input)
     expect run_command("encode -m merges --plain", input: input) == alone
-    expect run_command("encode -m special --plain", input: input)
+    expect run_command("encode -m merges_with_end --plain", input: input)
       == CommandResult { ..alone, stderr: alone.stderr + "special tokens: 0 found, 0 added\n" }
   })
 }
@@ -297,7 +296,7 @@ test "encode's files share one cache and one report, and no word or special text
     write_file("a", "low l")
     write_file("b", "ow<|")
     write_file("c", "end|>low")
-    expect run_command("encode a b c -m special", input: "unread") == CommandResult {
+    expect run_command("encode a b c -m merges_with_end", input: "unread") == CommandResult {
       stdout: "257\n32\n108\n111\n119\n60\n124\n101\n110\n100\n124\n62\n257\n",
       stderr: "cache hit rate: 14.3% (1 of 7 words)\n"
         + "compression: 1.31 bytes per token (17 bytes in 13 tokens)\n"
@@ -312,14 +311,14 @@ test "--end-with adds an id after each file, even if it's empty or already ends 
     write_file("a", "low l")
     write_file("b", "ow<|end|>")
     write_file("c", "")
-    expect run_command("encode a b c -m special --end-with '<|end|>'") == CommandResult {
+    expect run_command("encode a b c -m merges_with_end --end-with '<|end|>'") == CommandResult {
       stdout: "257\n32\n108\n259\n111\n119\n259\n259\n259\n",
       stderr: "cache hit rate: 0.0% (0 of 3 words)\n"
         + "compression: 1.56 bytes per token (14 bytes in 9 tokens)\n"
         + "special tokens: 1 found, 3 added\n",
     }
 
-    expect run_command("encode -m special --end-with '<|end|>'") == CommandResult {
+    expect run_command("encode -m merges_with_end --end-with '<|end|>'") == CommandResult {
       stdout: "259\n",
       stderr: "the input is empty\nspecial tokens: 0 found, 1 added\n",
     }
@@ -328,7 +327,7 @@ test "--end-with adds an id after each file, even if it's empty or already ends 
 
 test "--end-with adds its id with --plain too" with scenarios {
   with_tool(() => {
-    run = run_command("encode -m special --plain --end-with '<|end|>'", input: "low<|end|>")
+    run = run_command("encode -m merges_with_end --plain --end-with '<|end|>'", input: "low<|end|>")
     expect run.exit_code == 0 and run.stdout == "257\n60\n124\n101\n110\n100\n124\n62\n259\n"
     expect run.stderr.ends_with("\nspecial tokens: 0 found, 1 added\n")
   })
@@ -346,14 +345,14 @@ test "a vertical tab separates ids, like other whitespace" with scenarios {
 
 test "decode gives a special token's text" with scenarios {
   with_tool(() => {
-    expect run_command("decode -m special", input: "257 259 258 259")
+    expect run_command("decode -m merges_with_end", input: "257 259 258 259")
       == CommandResult { stdout: "low<|end|> low<|end|>" }
   })
 }
 
 test "--skip-special leaves out special ids, and nothing else" with scenarios {
   with_tool(() => {
-    command = "decode -m special --skip-special"
+    command = "decode -m merges_with_end --skip-special"
     expect run_command(command, input: "257 259 60 124 101 110 100 124 62 258 259")
       == CommandResult { stdout: "low<|end|> low" }
     expect run_command(command, input: "259 260")
@@ -483,7 +482,7 @@ test "merges that an editor has saved with a byte-order mark and CR LF are accep
   })
 }
 
-test "so are such merges with both styles of line, and no last newline" with scenarios {
+test "edited merges may also have both styles of line, and no last newline" with scenarios {
   with_tool(() => {
     write_file(
       "merges",
@@ -507,7 +506,7 @@ test "a line that shows another character than its token has is refused" with sc
   })
 }
 
-test "a damaged merges file is refused" with scenarios {
+test "merges whose heading counts a token too many are refused" with scenarios {
   with_tool(() => {
     write_file("merges", merges.replace("259", "260"))
     expect run_command("encode corpus -m merges") == CommandResult {
@@ -605,9 +604,9 @@ test "a special token that's empty, is repeated or has no room is a wrong comman
 
 test "--end-with has to be a special token of the merges, or nothing is written" with scenarios {
   options = each(
-    "-m special --end-with low",
-    "-m special --end-with '<|end'",
-    "-m special --end-with ''",
+    "-m merges_with_end --end-with low",
+    "-m merges_with_end --end-with '<|end'",
+    "-m merges_with_end --end-with ''",
     "-m merges --end-with '<|end|>'",
   )
 
@@ -620,29 +619,19 @@ test "--end-with has to be a special token of the merges, or nothing is written"
 
 // ---- Inputs that are missing, or that the output would spoil
 
+// The hidden file that a save to `out` writes, and leaves behind if it's killed.
 const leftover = ".out.19f79b1921bbcfff.saving~"
 
-test "a missing input leaves the old output alone" with scenarios {
+test "a missing input is named, and nothing is printed or saved" with scenarios {
   command = each("train --vocab-size 259", "encode -m merges")
-  with_tool(() => {
-    expect run_command("{command} corpus none -o old")
-      == CommandResult { exit_code: 1, stderr: "bpe: \"none\": no such file or folder\n" }
-    expect read_file("old") == "old\n"
-  })
-}
 
-test "a missing input is named before anything is printed" with scenarios {
+  // A save to `out` would make a file with the second name, which mustn't be read in its place.
+  missing = each("none", leftover)
+  out = each("", "-o old", "-o out")
   with_tool(() => {
-    expect run_command("encode corpus missing -m merges")
-      == CommandResult { exit_code: 1, stderr: "bpe: \"missing\": no such file or folder\n" }
-  })
-}
-
-test "an unfinished save that's gone isn't read as this run's own" with scenarios {
-  with_tool(() => {
-    run = run_command("encode corpus {leftover} -m merges -o out")
-    expect run.exit_code == 1 and run.stderr.contains(leftover)
-    expect read_file("out") is none
+    expect run_command("{command} corpus {missing} {out}")
+      == CommandResult { exit_code: 1, stderr: "bpe: \"{missing}\": no such file or folder\n" }
+    expect read_file("old") == "old\n" and read_file("out") is none
   })
 }
 
@@ -673,7 +662,7 @@ table Run | arguments: Str {
   train   | "train corpus --vocab-size 259 -o old"
   retrain | "train corpus --vocab-size 257 -o merges"
   encode  | "encode corpus -m merges -o old"
-  several | "encode corpus ids -m special --end-with '<|end|>' -o old"
+  several | "encode corpus ids -m merges_with_end --end-with '<|end|>' -o old"
   decode  | "decode ids -m merges -o old"
 }
 

@@ -38,7 +38,7 @@ fn merge_once(merges: [Pair], edit tokens: List<Id>) -> Bool {
   false
 }
 
-test "matches a plain version, and decodes to the word" (
+test "matches the slow model, and decodes to the word" (
   picks: List<(u8, u8)>,
   letters: List<Letter>,
 ) {

@@ -22,7 +22,8 @@ test "the text that starts first wins, and then the longest" {
   expect specials.find(each("", "a", "bcd")) is none
 }
 
-fn plain_find(specials: Specials, text: [u8]) -> Found? {
+// Tries every special text at every byte.
+fn slow_find(specials: Specials, text: [u8]) -> Found? {
   var all = List<Found>()
   for index, special in specials.texts {
     for start in 0..text.size {
@@ -35,13 +36,15 @@ fn plain_find(specials: Specials, text: [u8]) -> Found? {
   all.min_by(found => (found.start, -found.end))
 }
 
-test "matches a plain version" (picks: List<List<Letter>>, letters: List<Letter>) {
+test "matches the slow model" (picks: List<List<Letter>>, letters: List<Letter>) {
   specials = picked_specials(picks)
   text = text_of(letters)
-  expect specials.find(text) == plain_find(specials, text)
+  expect specials.find(text) == slow_find(specials, text)
 }
 
-test "matches it with many texts that start alike, in any order" (picks: List<List<Letter>>) {
+test "matches the slow model with many texts that start alike, in any order" (
+  picks: List<List<Letter>>,
+) {
   texts = picks.first_items(30).map(letters => concat(["<", text_of(letters.first_items(9))]))
 
   // These are too many to be tried in turn.
@@ -57,7 +60,7 @@ test "matches it with many texts that start alike, in any order" (picks: List<Li
 
   for text in texts {
     for size in 0..=text.size {
-      expect specials.find(text[..size]) == plain_find(specials, text[..size])
+      expect specials.find(text[..size]) == slow_find(specials, text[..size])
     }
   }
 }

@@ -57,7 +57,7 @@ test "a pair that would make too long a token is passed over, however frequent i
 }
 
 // Counts every pair in every word again for each merge. It knows tokens only by their bytes.
-fn plain_merges(texts: [List<u8>], limit: Int, max_bytes: Int) -> List<Merge> {
+fn slow_merges(texts: [List<u8>], limit: Int, max_bytes: Int) -> List<Merge> {
   var rows =
     texts.flat_map(text => words.split(text).map(word => word.map(byte => copy [byte][..])))
   var merges = List<Merge>()
@@ -86,14 +86,14 @@ fn plain_merges(texts: [List<u8>], limit: Int, max_bytes: Int) -> List<Merge> {
 // Limits that short words run into, and one that none does.
 const byte_limits: [MaxTokenBytes] = [1, 2, 3, 5, Int.max_value()]
 
-test "matches a plain version, in either order of the texts" (
+test "matches the slow model, in either order of the texts" (
   samples: List<List<Letter>>,
   limit: u8,
 ) {
   texts = samples.map(letters => text_of(letters))
   size = 256 + Int(limit)
   for max_bytes in byte_limits {
-    expected = plain_merges(texts, limit, max_bytes)
+    expected = slow_merges(texts, limit, max_bytes)
     for ordered in [texts, texts.reversed()] {
       expect spelled_merges(learn_from(ordered.map(text => text[..]), size, max_bytes)) == expected
     }
@@ -115,15 +115,15 @@ test "the text on each side of a special text is like a file of its own" (
   files.push(rest)
   var corpus = Corpus.new()
   corpus.add(text, sought)
-  expect spelled_merges(learn(corpus, 256 + 20, 256).0) == plain_merges(files, 20, 256)
+  expect spelled_merges(learn(corpus, 256 + 20, 256).0) == slow_merges(files, 20, 256)
 }
 
 // Letters on both sides of 0x80, the lowest and highest bytes, and each other kind of word.
 const alphabet: [u8] = ['a', 'b', 'B', 0x80, 0xff, 0, '.', '0', '9', ' ', '\n']
 
-fn check_against_plain(text: [u8], max_bytes: MaxTokenBytes) {
+fn check_against_slow(text: [u8], max_bytes: MaxTokenBytes) {
   vocabulary = learn_from([text], 256 + 60, max_bytes)
-  expect spelled_merges(vocabulary) == plain_merges([copy text], 60, max_bytes)
+  expect spelled_merges(vocabulary) == slow_merges([copy text], 60, max_bytes)
 
   // No two tokens are spelled alike, and the encoder can make each one.
   expect Set.of(vocabulary.spellings).size == vocabulary.size()
@@ -132,11 +132,11 @@ fn check_against_plain(text: [u8], max_bytes: MaxTokenBytes) {
   }
 }
 
-test "matches a plain version on any bytes" (bytes: List<u8>) {
-  for max_bytes in byte_limits { check_against_plain(bytes, max_bytes) }
+test "matches the slow model on any bytes" (bytes: List<u8>) {
+  for max_bytes in byte_limits { check_against_slow(bytes, max_bytes) }
 }
 
-test "matches a plain version on repeated words of every kind" (seed: u64) {
+test "matches the slow model on repeated words of every kind" (seed: u64) {
   var rng = random.new(seed), pieces = List<List<u8>>(), text = List<u8>()
   for _ in 0..12 {
     first = rng.below(alphabet.size)
@@ -146,5 +146,5 @@ test "matches a plain version on repeated words of every kind" (seed: u64) {
   }
 
   for _ in 0..40 { text.extend(pieces[rng.below(pieces.size)]) }
-  for max_bytes in byte_limits { check_against_plain(text, max_bytes) }
+  for max_bytes in byte_limits { check_against_slow(text, max_bytes) }
 }

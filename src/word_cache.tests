@@ -25,7 +25,7 @@ test "a long word doesn't get the ids of another that has its hash" {
   expect cache.ids_of("aardvarks") == unmerged("aardvarks")
 }
 
-test "keeps the same words as a plain list, within the budget" (
+test "keeps the same words as a simple list, within the budget" (
   sizes: List<u8>,
   entries: u8,
   bytes: u8,

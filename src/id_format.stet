@@ -14,6 +14,10 @@ pub table Format | max_id: Id {
 // The most digits that an id in text may have, counting leading zeros.
 const max_digits = 20
 
+// The six bytes that are whitespace in words separate ids in text. std's `words` can't be used to
+// split at them, since it leaves out the vertical tab.
+const whitespace = ascii_set_where(byte => is_whitespace(byte))
+
 pub table Damage | message: LogLine {
   not_an_id      | "expected ids as decimal numbers; is --format right?"
   cut_short      | "the input ends partway through an id; is --format right?"
@@ -114,23 +118,43 @@ fn parse_id(digits: [u8]) -> Id? {
   Id.of(try digits.parse_digits(10))
 }
 
-// Puts each id on a line, since std's `words` doesn't take a vertical tab for whitespace.
-fn one_per_line(bytes: [u8]) -> List<u8> {
-  bytes.map(byte => if is_whitespace(byte) { '\n' } else { byte })
+// The runs of bytes between whitespace.
+spec fn fields_of(bytes: [u8]) -> [[u8]] {
+  decreases bytes.size
+
+  start = bytes.find_where(byte => not is_whitespace(byte)) else return []
+  rest = bytes[start..]
+  size = rest.find_where(byte => is_whitespace(byte)) else rest.size
+  [rest[..size]] + fields_of(rest[size..])
+}
+
+// Whether these are the ids in decimal, one in each field.
+spec fn are_numbers_of(fields: [[u8]], ids: [Id]) -> Bool {
+  fields.size == ids.size and every index, id in ids {
+    fields[index].size <= max_digits and fields[index].parse_digits(10) == Int(id)
+  }
 }
 
 fn read_text(bytes: [u8]) -> List<Id> {
-  spec words = bytes.word_list()
-  claim succeeds == every word in words {
-    word.size <= max_digits and word.parse_digits(10) is some(n) and n <= 0xffff_ffff
+  spec fields = fields_of(bytes)
+  claim succeeds == every field in fields {
+    field.size <= max_digits and field.parse_digits(10) is some(n) and n <= 0xffff_ffff
   }
 
-  claim if succeeds {
-    result.size == words.size
-      and every index, id in result { words[index].parse_digits(10) == Int(id) }
+  claim if succeeds { are_numbers_of(fields, result) }
+
+  var ids = List<Id>(), rest = bytes
+  while rest.find_where(byte => not is_whitespace(byte)) is some(start) {
+    invariant ids.size <= fields.size and fields[ids.size..] == fields_of(rest)
+    invariant are_numbers_of(fields[..ids.size], ids)
+
+    rest = rest[start..]
+    size = rest.find_in_or_end(whitespace)
+    ids.push(parse_id(rest[..size]) else fail Damage.not_an_id)
+    rest = rest[size..]
   }
 
-  bytes.words().map(digits => parse_id(digits) else fail Damage.not_an_id)
+  ids
 }
 
 pub fn Format.read(self, bytes: [u8]) -> List<Id> {
@@ -148,7 +172,7 @@ pub fn Format.read(self, bytes: [u8]) -> List<Id> {
   if self is not :text and @whole_size(bytes) < bytes.size { fail Damage.cut_short }
 
   match self {
-    :text => read_text(one_per_line(bytes))
+    :text => read_text(bytes)
     :u16 => List.filled_by(bytes.size / 2, index => Id(bytes.load_le16(2 * index)))
     :u32 => List.filled_by(bytes.size / 4, index => bytes.load_le32(4 * index))
   }

@@ -3,10 +3,7 @@ part of id_format
 
 spec fn Format.reads_as(self, bytes: [u8], ids: [Id]) -> Bool {
   match self {
-    :text => bytes.word_list().size == ids.size and every index, id in ids {
-      bytes.word_list()[index].parse_digits(10) == Int(id)
-        and bytes.word_list()[index].size <= max_digits
-    }
+    :text => are_numbers_of(fields_of(bytes), ids)
     :u16 => bytes.size == 2 * ids.size
       and every index, id in ids { bytes[2 * index] + 256 * bytes[2 * index + 1] == id }
     :u32 => bytes.size == 4 * ids.size and every index, id in ids {
@@ -19,6 +16,12 @@ spec fn Format.reads_as(self, bytes: [u8], ids: [Id]) -> Bool {
   }
 }
 
+proof fn line_is_a_field(id: Id, rest: [u8]) {
+  claim fields_of(Format.text.spelling(id) + rest) == [signed_decimal(id)] + fields_of(rest)
+
+  prove fields_of(['\n'] + rest) == fields_of(rest)
+}
+
 proof fn written_reads_back(format: Format, ids: [Id]) {
   require format.fits(ids)
   claim format.reads_as(format.written(ids), ids)
@@ -28,6 +31,8 @@ proof fn written_reads_back(format: Format, ids: [Id]) {
     written_reads_back(format, ids[1..])
     prove ids == [ids[0]] + ids[1..]
     prove format.written(ids) == format.spelling(ids[0]) + format.written(ids[1..])
+    // Without this, the proof takes a long search.
+    line_is_a_field(ids[0], format.written(ids[1..]))
   }
 }
 

@@ -58,15 +58,21 @@ pub fn Format.write(self, ids: [Id]) -> List<u8> {
 }
 
 // Whether the bytes before `at` end with more digits than an id may have.
-spec fn is_too_long(bytes: [u8], at: Int) -> Bool {
+spec fn follows_too_many_digits(bytes: [u8], at: Int) -> Bool {
   max_digits < at <= bytes.size
     and every index in at - max_digits - 1..at { bytes[index].is_digit() }
 }
 
 // Whether a file can be cut here without cutting an id in two.
+//
+// A run of digits that's already too long isn't an id, so it may be cut. The part before the cut is
+// refused just as the whole run would be, and nothing has to wait for an end that may never come.
 pub spec fn Format.can_cut(self, bytes: [u8], at: Int) -> Bool {
   0 <= at <= bytes.size and match self {
-    :text => at == 0 or at == bytes.size or not bytes[at - 1].is_digit() or is_too_long(bytes, at)
+    :text => at == 0
+      or at == bytes.size
+      or not bytes[at - 1].is_digit()
+      or follows_too_many_digits(bytes, at)
     :u16 => at % 2 == 0 or at == bytes.size
     :u32 => at % 4 == 0 or at == bytes.size
   }
@@ -91,6 +97,9 @@ pub spec fn Format.ids_before(self, ids: [Id], size: Int) -> Int {
   1 + @ids_before(ids[1..], size - @spelling(ids[0]).size)
 }
 
+// `whole_size` stops holding digits back just when `parse_id` would refuse them.
+fn is_too_long(digits: [u8]) -> Bool { digits.size > max_digits }
+
 // Returns how much of `bytes` can be read now, whatever may follow it.
 pub fn Format.whole_size(self, bytes: [u8]) -> Size {
   claim result <= bytes.size
@@ -106,7 +115,7 @@ pub fn Format.whole_size(self, bytes: [u8]) -> Size {
   match self {
     :text => {
       digits_at = (bytes.find_last_where(byte => not byte.is_digit()) else -1) + 1
-      if bytes.size - digits_at > max_digits { bytes.size } else { digits_at }
+      if is_too_long(bytes[digits_at..]) { bytes.size } else { digits_at }
     }
     :u16 => bytes.size - bytes.size % 2
     :u32 => bytes.size - bytes.size % 4
@@ -114,7 +123,7 @@ pub fn Format.whole_size(self, bytes: [u8]) -> Size {
 }
 
 fn parse_id(digits: [u8]) -> Id? {
-  if digits.size > max_digits { return none }
+  if is_too_long(digits) { return none }
   Id.of(try digits.parse_digits(10))
 }
 

@@ -31,6 +31,7 @@ proof fn written_reads_back(format: Format, ids: [Id]) {
     written_reads_back(format, ids[1..])
     prove ids == [ids[0]] + ids[1..]
     prove format.written(ids) == format.spelling(ids[0]) + format.written(ids[1..])
+
     // Without this, the proof takes a long search.
     line_is_a_field(ids[0], format.written(ids[1..]))
   }

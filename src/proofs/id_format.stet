@@ -22,18 +22,28 @@ proof fn line_is_a_field(id: Id, rest: [u8]) {
   prove fields_of(['\n'] + rest) == fields_of(rest)
 }
 
+proof fn text_reads_back(ids: [Id]) {
+  claim are_numbers_of(fields_of(Format.text.written(ids)), ids)
+  decreases ids.size
+
+  if ids.size > 0 {
+    text_reads_back(ids[1..])
+    prove ids == [ids[0]] + ids[1..]
+    line_is_a_field(ids[0], Format.text.written(ids[1..]))
+  }
+}
+
 proof fn written_reads_back(format: Format, ids: [Id]) {
   require format.fits(ids)
   claim format.reads_as(format.written(ids), ids)
   decreases ids.size
 
-  if ids.size > 0 {
+  if format is :text {
+    text_reads_back(ids)
+  } else if ids.size > 0 {
     written_reads_back(format, ids[1..])
     prove ids == [ids[0]] + ids[1..]
     prove format.written(ids) == format.spelling(ids[0]) + format.written(ids[1..])
-
-    // Without this, the proof takes a long search.
-    line_is_a_field(ids[0], format.written(ids[1..]))
   }
 }
 

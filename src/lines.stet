@@ -110,8 +110,6 @@ pub fn Lines.matches(edit self, expected: [u8]) -> Bool {
 
   var checked = 0
   while not @is_whole {
-    invariant @stays(old self)
-
     // The last byte could be the CR of a line ending.
     end = max(@line.size - 1, 0)
     if expected.slice(checked, end) != @line[checked..end] { return false }

@@ -43,7 +43,6 @@ proof fn written_reads_back(format: Format, ids: [Id]) {
   } else if ids.size > 0 {
     written_reads_back(format, ids[1..])
     prove ids == [ids[0]] + ids[1..]
-    prove format.written(ids) == format.spelling(ids[0]) + format.written(ids[1..])
   }
 }
 

@@ -53,7 +53,7 @@ The merges are UTF-8, so you can read them and search them for words:
     262 261 257 " 東京"
     263 258 257 "京京京"
 
-Each whole character of two to four bytes is written as itself. Bytes that aren't a whole character within their token are written as `\x..`, and so are U+0080 to U+00A0, U+2000 to U+200F, U+2028 to U+202F and U+FEFF, which can't be seen or upset an editor. Older merges, with every byte above 127 as `\x..`, still give the same ids.
+A whole character of two to four bytes is written as itself, unless it's in U+0080 to U+00A0, U+2000 to U+200F, U+2028 to U+202F or U+FEFF, which can't be seen or upset an editor. Those are written as `\x..`, and so are bytes that aren't a whole character within their token. Older merges, with every byte above 127 as `\x..`, still give the same ids.
 
 ## A folder of documents
 A special token is one id wherever its text occurs, even inside a word, and training learns nothing from it. Special tokens come right after the merges, and count toward `--vocab-size`. This turns a folder into one u16 file, with an end after each document:
@@ -78,6 +78,9 @@ Add `--plain` to `encode` if a document might quote `<|end|>`, and shouldn't end
 
     $ find docs -name '*.txt' -print0 | sort -z |
         xargs -0 ./bpe encode -m merges.txt --end-with '<|end|>' --format u16 > ids
+    cache hit rate: 40.0% (2 of 5 words)
+    compression: 2.22 bytes per token (20 bytes in 9 tokens)
+    special tokens: 0 found, 2 added
 
 That works for `encode`, but `train` can't be run in parts.
 
@@ -92,9 +95,9 @@ Words are never cut, but `--max-token-bytes` keeps a long one from making huge t
 These things are **proved** for any input, within the limits that follow the list:
 - **The round trip.** Decoding what was encoded gives back the exact bytes, file after file, with nothing added but the text of `--end-with` after each. That holds for any vocabulary, in any format that has room for its ids, unless a read or a write fails. `--skip-special` leaves out the special tokens and nothing else.
 - **Special tokens.** However many there are, the special text that starts first is found, or the longest if several start there, and the search goes on after it. Each one that's found becomes its id, and nothing else in the input gives a special id. Training learns nothing from a special text. With `--plain`, the ids are those of the merges alone, and none is special.
-- **Saved merges.** Whatever bytes the tokens have, the file is valid UTF-8, with a heading and one line for each merge or special token. It shows each whole character as itself, apart from the four ranges above, and every other byte above 127 as `\x..`. It reads back as the same vocabulary, and so does the older form, with every byte above 127 as `\x..`.
+- **Saved merges.** Whatever bytes the tokens have, the file is valid UTF-8, with a heading and one line for each merge or special token. It shows each whole character of two to four bytes as itself, apart from the four ranges above, and every other byte above 127 as `\x..`. It reads back as the same vocabulary, and so does the older form, with every byte above 127 as `\x..`.
 - **Damaged merges.** A file is refused unless it has as many tokens as its heading says, and each line is just as `train` writes it, or used to, apart from its line ending. An edit that leaves a valid file isn't noticed, such as changing a special token's text.
-- **Words.** A word ends just where one kind of run gives way to another, or before a space that goes with the next run, or where a special text starts. It never ends inside a UTF-8 character, unless a special text starts or ends there. Reading a large file in blocks changes none of its words or special texts.
+- **Words.** Each word is a whole run of letters, digits, marks or whitespace, except that the last space before one of the first three goes with it, and a special text ends the word before it. No word ends inside a UTF-8 character, unless a special text starts or ends there. Reading a large file in blocks changes none of its words or special texts.
 - **Tokenizing.** In each word, the merge with the lowest rank is applied first, and the leftmost pair among equals, until no merge applies.
 - **The cache.** A cached word gets exactly the ids that fresh tokenizing gives, and the cache never has more entries than allowed.
 - **Training.** No learned token is longer than `--max-token-bytes`. Of the pairs that fit that limit, the most frequent is merged next, and a tie goes to the pair whose bytes sort first. Training stops early only when no pair that fits is left, and gives the true reason. No two learned tokens have the same bytes. With the same options, the same words give the same merges, whatever order the words come in.

@@ -116,7 +116,7 @@ fn read_line_start(edit lines: Lines, id: Int) {
   }
 
   lines.read_up_to(long_line)
-  if not lines.is_whole and lines.line.starts_with(special_opening(id)) {
+  if not lines.is_whole and lines.line.starts_with("{id} {special_mark}\"") {
     lines.read_up_to(system.no_limit)
   }
 }

@@ -10,15 +10,12 @@ fn write_heading(size: Int) -> Text {
   "bpe vocabulary of {size} tokens"
 }
 
-// What a special token's line has before its text.
-fn special_opening(id: Int) -> Text { "{id} {special_mark}\"" }
-
 fn write_line(vocabulary: Vocabulary, id: Int, style: Style) -> Text {
   require byte_tokens <= id < vocabulary.size()
   claim result == token_line_form(vocabulary, id, style)
 
   spelling = escape(vocabulary.spellings[id], style)
-  if id >= vocabulary.first_special() { return "{special_opening(id)}{spelling}\"" }
+  if id >= vocabulary.first_special() { return "{id} {special_mark}\"{spelling}\"" }
 
   pair = vocabulary.merges[id - byte_tokens]
   "{id} {pair.left} {pair.right} \"{spelling}\""
